@@ -1,0 +1,32 @@
+# Notes
+
+## Open questions
+- **Should one wrong answer be enough to mark a notice unclear?** The brief gives no minimum, so there's none. If the very first attempt is wrong, that's 1 of 1, and the notice is marked.
+- **Can a clarified notice become unclear again?** Here it can. A clarification starts a new count, which has only the first attempts made after it.
+- **Is "the manager" the writer, or any manager?** Here any manager may look after any notice, so that nothing waits for someone's day off. Only its writer or an admin may edit or delete it.
+
+## Rules that always hold
+
+### Who may do what
+- **Visitors** can only sign in. Nobody joins without an invitation.
+- **Staff** read the notices that are for them, answer their questions, and ask about them underneath. They never see results, or a colleague's answers.
+- **Managers** read every notice and its results. They post, clarify, reply, remind and archive, and they invite staff and put them in teams. They can see the right choice, so they never answer.
+- **Admins** are managers who also give out roles, and who may edit or delete another's notice.
+
+### Questions and answers
+- Only a manager can post or change a notice, and nobody can post in someone else's name.
+- Every notice has one question, with two to six choices, of which exactly one is right.
+- Staff never see which choice is right until they've picked it.
+- You acknowledge a notice by picking the right choice, and in no other way. You may try again until you do.
+- Nobody can answer for you, and nobody can undo your first attempt or your acknowledgement.
+- Once anyone has tried a question, it can't change, and nor can its choices or which one is right.
+
+### Unclear notices
+- Only each person's first attempt counts, however many times they try.
+- A notice is marked unclear as soon as a third or more of its first attempts are wrong, and never otherwise.
+- It stays marked until a manager adds a clarification, however many right answers follow.
+- A clarification is never changed or taken back.
+
+## Other rules
+- A notice's title and text are fixed along with its question, so that what people acknowledged stays as it was. From then on it can be archived, but not deleted.
+- An answer is refused, and isn't counted, if the notice was edited or clarified after the person's screen showed it.
