@@ -1,0 +1,26 @@
+// What's saved about a notice. A form shows the message that follows each `where`.
+import unicode
+import ../../share/limits { max_choices, min_choices }
+
+pub type Title = Text where limits.fits(it, 120), "Give it a title of up to 120 characters."
+pub type Body = Text where limits.fits(it, 5_000), "Write the notice, in up to 5,000 characters."
+pub type Prompt = Text where limits.fits(it, 300), "Ask a question of up to 300 characters."
+pub type ChoiceText = Text where limits.fits(it, 200), "Write a choice of up to 200 characters."
+
+// The writer's page picks the ids, which only have to differ within a question.
+pub data Choice { key id: Int, text: ChoiceText }
+
+pub type Choices = List<Choice>
+  where min_choices <= it.size <= max_choices, "Give two to six choices."
+
+// All that staff read before they answer. It doesn't say which choice is right.
+pub data Wording { title: Title, body: Body, prompt: Prompt, choices: Choices }
+
+pub data Notice { wording: Wording, writer_id: Text, posted_at: Moment }
+
+// Whether two choices would look alike to a reader, or share an id.
+pub fn Wording.repeats_a_choice(self) -> Bool {
+  texts = Set.of(@choices.map(choice => unicode.lower(unicode.trim(choice.text))))
+  ids = Set.of(@choices.map(choice => choice.id))
+  texts.size < @choices.size or ids.size < @choices.size
+}
