@@ -1,9 +1,11 @@
 // What the server saves, and the rules that it follows. Rows are held in memory, and each change is
 // synced to a log on disk before the reply is sent.
 import server/members
+import server/private_rows { Private }
 import server/saved_state
 import server/store
 import ./roles { Role }
+import ./rules
 import ./saved/notice_rows { Notice }
 
 // A form shows the message that follows each `where`.
@@ -14,6 +16,8 @@ pub type State {
   // By user id. Show these to others, and not email addresses.
   pub names: store.Table<Text, UserName> = store.Table(),
   pub notices: store.Table<Text, Notice> = store.Table(),  // by id
+  // The id of each notice's right choice, which its writer owns.
+  pub right_choices: store.Table<Text, Private<Int>> = store.Table(),
 }
 
 pub State is store.Tables
@@ -40,7 +44,7 @@ pub State is saved_state.Stored {
   // nothing is saved. To add a rule, copy one of these, and test it in state.tests.
   fn rules(before: State, after: State, edit tx: saved_state.Tx) {
     // A new table won't compile until it's listed here. Give it a rule, or write `name: _`.
-    State { names, notices } = after
+    State { names, notices: _, right_choices: _ } = after
 
     only_own_name = names.all_changes(before.names, (member_id, _, _) => member_id == tx.user_id)
     tx.guard_rule(
@@ -48,8 +52,16 @@ pub State is saved_state.Stored {
       only_own_name or roles.is_manager(tx.role),
     )
 
-    in_own_name =
-      notices.all_new_values(before.notices, notice => notice.writer_id, id => id == tx.user_id)
-    tx.guard_rule("nobody can post in someone else's name", in_own_name)
+    kept_managing = tx.keeps_rule(
+      "only a manager can post or change a notice",
+      rules.only_managers_manage(before, after, tx),
+    )
+    proved require kept_managing
+
+    kept_writers = tx.keeps_rule(
+      "nobody can post in someone else's name",
+      rules.posted_in_own_name(before, after, tx),
+    )
+    proved require kept_writers
   }
 }

@@ -24,3 +24,5 @@ pub fn Wording.repeats_a_choice(self) -> Bool {
   ids = Set.of(@choices.map(choice => choice.id))
   texts.size < @choices.size or ids.size < @choices.size
 }
+
+pub fn Wording.has_choice(self, id: Int) -> Bool { @choices.any(choice => choice.id == id) }

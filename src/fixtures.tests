@@ -1,0 +1,35 @@
+// The people and the notice that most scenes start from.
+import calls { ExportCall }
+import server/scenarios { TestClient }
+import ./people { invited }
+import ./posting { Details }
+import ./saved/notice_rows { Choice, Title, Wording }
+
+// The ids of the fridge notice's choices. Only the second is right.
+pub const at_opening = 1
+pub const every_four_hours = 2
+pub const at_closing = 3
+
+pub fn fridge_notice(title: Title = "Fridge checks") -> Details {
+  wording = Wording {
+    title,
+    body: "Log the fridge's temperature every four hours.",
+    prompt: "When do you log it?",
+    choices: [
+      Choice { id: at_opening, text: "At opening" },
+      Choice { id: every_four_hours, text: "Every four hours" },
+      Choice { id: at_closing, text: "At closing" },
+    ],
+  }
+
+  Details { wording, right_choice: every_four_hours }
+}
+
+pub fn new_manager(name: Str) -> TestClient { invited(name, :manager).0 }
+
+// Returns Maya, who is a manager, and the id of the fridge notice that she has posted.
+pub fn posted() -> (TestClient, Text) {
+  maya = new_manager("maya")
+  id = maya.send(Server.posting.post(fridge_notice()))
+  (maya, id)
+}

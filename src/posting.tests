@@ -1,0 +1,75 @@
+import server/scenarios { kill, start }
+import ./account { joined, signed_in }
+import ./board
+import ./fixtures { fridge_notice, new_manager, posted }
+import ./main { play }
+
+with scenarios
+
+test "a notice is posted once, even if it's sent again after the server is killed" {
+  play(() => {
+    same_call = new_manager("maya").with_header("idempotency-key", "k1")
+    id = same_call.send(Server.posting.post(fridge_notice()))
+    kill()
+    start([])
+    expect same_call.send(Server.posting.post(fridge_notice())) == id
+    expect joined("ann").send(Server.board.mine()).map(card => card.title) == ["Fridge checks"]
+  })
+}
+
+test "a question needs a right choice, and choices that differ" {
+  play(() => {
+    maya = new_manager("maya")
+    for right_choice in [none, some(9)] {
+      expect maya.send(Server.posting.post(Details { ..fridge_notice(), right_choice })) fails e
+        and e.message == "Mark which choice is the right one."
+    }
+
+    var same_text = fridge_notice(), same_id = fridge_notice()
+    same_text.wording.choices[2].text = " every FOUR hours"
+    same_id.wording.choices[2].id = fixtures.every_four_hours
+    for typed in [same_text, same_id] {
+      expect maya.send(Server.posting.post(typed)) fails e and e.message.contains("are the same")
+    }
+  })
+}
+
+test "only its writer or an admin can edit or delete a notice" {
+  play(() => {
+    (maya, id) = posted()
+    (first, second) = (fridge_notice(), fridge_notice(title: "Fridge log"))
+    updating = Server.posting.update(id, Edit.of(first, second))
+    for other in [joined("ann"), new_manager("omar")] {
+      expect other.send(updating) fails e and e.kind is :forbidden
+      expect other.send(Server.posting.delete(id, Seen.of(first.wording))) fails e
+        and e.kind is :forbidden
+    }
+
+    _ = maya.send(updating)
+    expect maya.send(Server.posting.details(id)) == second
+    signed_in("admin").send(Server.posting.delete(id, Seen.of(second.wording)))
+    expect maya.send(Server.posting.details(id)) fails e and e.kind is :not_found
+  })
+}
+
+test "a screen that's out of date can't overwrite or delete an edit" {
+  play(() => {
+    ((maya, id), first) = (posted(), fridge_notice())
+    _ = signed_in("admin")
+      .send(Server.posting.update(id, Edit.of(first, fridge_notice(title: "Log"))))
+    expect maya.send(
+      Server.posting.update(id, Edit.of(first, fridge_notice(title: "Mine")))
+    ) fails e and e.code == "changed_elsewhere"
+    expect maya.send(Server.posting.delete(id, Seen.of(first.wording))) fails e
+      and e.code == "changed_elsewhere"
+  })
+}
+
+test "staff can't post, or read a notice's right choice" {
+  play(() => {
+    ((_, id), ann) = (posted(), joined("ann"))
+    expect ann.send(Server.posting.post(fridge_notice())) fails e and e.kind is :forbidden
+    expect ann.send(Server.posting.details(id)) fails e
+      and e.message == "You don't have permission to do that."
+  })
+}
