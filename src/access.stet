@@ -4,6 +4,7 @@ import calls
 import server/backend { User }
 import server/private_rows
 import ./roles { Manager }
+import ./saved/answer_rows { Answer }
 import ./saved/notice_rows { Notice }
 import ./state { State }
 
@@ -13,6 +14,18 @@ pub fn notices(db: State, _user: User) -> List<(Text, Notice)> {
 }
 
 const no_such_notice = "That notice isn't on your board. It may have been deleted."
+
+pub fn notice(db: State, _user: User, id: Str) -> Notice {
+  db.notices.get(id) else fail calls.not_found(no_such_notice)
+}
+
+pub fn notice_to_answer(db: State, user: User, id: Str) -> Notice {
+  if roles.is_manager(user.role) {
+    fail calls.forbidden("Managers don't answer, since they can see the right choice.")
+  }
+
+  notice(db, user, id)
+}
 
 // Any manager may look after any notice.
 pub fn managed_notice(db: State, _manager: Manager, id: Str) -> Notice {
@@ -26,6 +39,12 @@ pub fn notice_to_rewrite(db: State, manager: Manager, id: Str) -> Notice {
     fail calls.forbidden("Only its writer or an admin can edit or delete a notice.")
   }
 
+  if db.has_been_tried(id) {
+    fail calls.invalid(
+      "Someone has tried this question, so the notice can't be edited or deleted. You can clarify it, or archive it."
+    )
+  }
+
   found
 }
 
@@ -33,4 +52,15 @@ pub fn notice_to_rewrite(db: State, manager: Manager, id: Str) -> Notice {
 pub fn right_choice(db: State, _manager: Manager, id: Str) -> Int? {
   stored = try db.right_choices.get(id)
   stored.read(private_rows.read_as(stored.owner))
+}
+
+// This would give the right choice away, so only `answering.pick` may call it, which saves the try.
+pub fn is_right(db: State, id: Str, choice: Int) -> Bool {
+  stored = db.right_choices.get(id) else return false
+  stored.read(private_rows.read_as(stored.owner)) == choice
+}
+
+pub fn own_answer(db: State, user: User, id: Str) -> Answer? {
+  stored = try db.answers.get((id, user.id))
+  stored.read(private_rows.read_as(user.id)) else panic("an answer is saved under its owner's id")
 }

@@ -1,9 +1,11 @@
 // The people and the notice that most scenes start from.
-import calls { ExportCall }
+import calls { ExportCall, Seen }
 import server/scenarios { TestClient }
 import ./people { invited }
 import ./posting { Details }
 import ./saved/notice_rows { Choice, Title, Wording }
+import ./reading
+import ./answering
 
 // The ids of the fridge notice's choices. Only the second is right.
 pub const at_opening = 1
@@ -32,4 +34,15 @@ pub fn posted() -> (TestClient, Text) {
   maya = new_manager("maya")
   id = maya.send(Server.posting.post(fridge_notice()))
   (maya, id)
+}
+
+// The call that picks a choice, on the notice as `person` sees it now.
+pub fn picking(person: TestClient, id: Str, choice: Int) -> ExportCall<Bool> {
+  shown = person.send(Server.reading.open(id))
+  Server.answering.pick(id, Seen.of(shown.wording), choice)
+}
+
+// Returns whether they've acknowledged the notice.
+pub fn picks(person: TestClient, id: Str, choice: Int) -> Bool {
+  person.send(picking(person, id, choice))
 }

@@ -13,12 +13,21 @@ import server/http
 import server/private_rows
 import server/saved_state
 import ./access
+import ./answering
 import ./people
 import ./routes
 import ./state { database }
 
-// Only these can look at which choice is right.
-claim never uses private_rows.read_as except [access.right_choice]
+// Only these can look at a right choice, or at someone's answer.
+claim never uses private_rows.read_as except [
+  access.right_choice,
+  access.is_right,
+  access.own_answer,
+  state.State.rules,
+]
+
+// Nothing can test a choice without saving it as a try.
+claim never uses access.is_right except [answering.pick]
 
 fn main() {
   system.private_file_modes()  // so that this machine's other users can't read what it saves

@@ -1,6 +1,8 @@
 // What each rule in state.stet means. A rule compares the State `before` a change and `after` it.
+import server/private_rows { Private }
 import server/saved_state { Tx }
 import ./roles
+import ./saved/answer_rows { Answer }
 import ./state { State }
 
 pub fn only_managers_manage(before: State, after: State, tx: Tx) -> Bool {
@@ -11,4 +13,62 @@ pub fn only_managers_manage(before: State, after: State, tx: Tx) -> Bool {
 
 pub fn posted_in_own_name(before: State, after: State, tx: Tx) -> Bool {
   after.notices.all_new_values(before.notices, notice => notice.writer_id, id => id == tx.user_id)
+}
+
+// Either table can break this, so both are looked at.
+pub fn one_choice_is_right(before: State, after: State) -> Bool {
+  after.notices.all_changes(before.notices, (id, old_notice, new_notice) => {
+    old_notice?.wording == new_notice?.wording or offers_right_choice(after, id)
+  })
+    and after.right_choices.all_changes(
+      before.right_choices,
+      (id, _, _) => offers_right_choice(after, id),
+    )
+}
+
+fn offers_right_choice(db: State, id: Str) -> Bool {
+  notice = db.notices.get(id) else return true
+  inside(db.right_choices.get(id)) is some(choice) and notice.wording.has_choice(choice)
+}
+
+// Removing a notice counts as changing its question.
+pub fn tried_questions_stay(before: State, after: State) -> Bool {
+  after.notices.all_changes(before.notices, (id, old_notice, new_notice) => {
+    old_notice is none or old_notice?.wording == new_notice?.wording or not after.has_been_tried(id)
+  })
+    and after.right_choices.all_changes(before.right_choices, (id, old_choice, _) => {
+      old_choice is none or not after.has_been_tried(id)
+    })
+}
+
+pub fn answers_are_own(before: State, after: State, tx: Tx) -> Bool {
+  after.answers.all_changes(before.answers, (key, _, _) => key.1 == tx.user_id)
+}
+
+// A first attempt is never changed or removed, and nor is an acknowledgement.
+pub fn answers_stay(before: State, after: State) -> Bool {
+  after.answers.all_changes(before.answers, (_, old_row, new_row) => {
+    earlier = inside(old_row) else return true
+    answer = inside(new_row) else return false
+    answer.first == earlier.first
+      and (earlier.acknowledgement is none or answer.acknowledgement == earlier.acknowledgement)
+  })
+}
+
+// A new first attempt is wrong unless it's of the right choice, and a new acknowledgement is of
+// that choice.
+pub fn marked_truly(before: State, after: State) -> Bool {
+  after.answers.all_changes(before.answers, (key, old_row, new_row) => {
+    Answer { first, acknowledgement, .. } = inside(new_row) else return true
+    right_choice = inside(after.right_choices.get(key.0))
+    (old_row is not none or first.is_wrong == (right_choice != first.choice))
+      and (acknowledgement == inside(old_row)?.acknowledgement
+        or acknowledgement?.choice == right_choice)
+  })
+}
+
+// The rules look inside everyone's rows, and only ever answer yes or no.
+fn inside<T: Copy + Owned>(row: Private<T>?) -> T? {
+  stored = try row
+  stored.read(private_rows.read_as(stored.owner))
 }

@@ -6,6 +6,7 @@ import server/saved_state
 import server/store
 import ./roles { Role }
 import ./rules
+import ./saved/answer_rows { Answer }
 import ./saved/notice_rows { Notice }
 
 // A form shows the message that follows each `where`.
@@ -18,9 +19,13 @@ pub type State {
   pub notices: store.Table<Text, Notice> = store.Table(),  // by id
   // The id of each notice's right choice, which its writer owns.
   pub right_choices: store.Table<Text, Private<Int>> = store.Table(),
+  // By the notice's id, and then that of the person who owns the answer.
+  pub answers: store.Table<(Text, Text), Private<Answer>> = store.Table(),
 }
 
 pub State is store.Tables
+
+pub fn State.has_been_tried(self, notice_id: Str) -> Bool { @answers.count_under(notice_id) > 0 }
 
 pub const database = saved_state.Database<State>.new()
 
@@ -44,7 +49,7 @@ pub State is saved_state.Stored {
   // nothing is saved. To add a rule, copy one of these, and test it in state.tests.
   fn rules(before: State, after: State, edit tx: saved_state.Tx) {
     // A new table won't compile until it's listed here. Give it a rule, or write `name: _`.
-    State { names, notices: _, right_choices: _ } = after
+    State { names, notices: _, right_choices: _, answers: _ } = after
 
     only_own_name = names.all_changes(before.names, (member_id, _, _) => member_id == tx.user_id)
     tx.guard_rule(
@@ -63,5 +68,28 @@ pub State is saved_state.Stored {
       rules.posted_in_own_name(before, after, tx),
     )
     proved require kept_writers
+
+    kept_right_choices = tx.keeps_rule(
+      "one of a question's choices is right",
+      rules.one_choice_is_right(before, after),
+    )
+    proved require kept_right_choices
+
+    kept_questions = tx.keeps_rule(
+      "a question that has been tried can't change",
+      rules.tried_questions_stay(before, after),
+    )
+    proved require kept_questions
+
+    kept_own_answers =
+      tx.keeps_rule("nobody can answer for someone else", rules.answers_are_own(before, after, tx))
+    proved require kept_own_answers
+
+    kept_answers = tx.keeps_rule("an answer can't be undone", rules.answers_stay(before, after))
+    proved require kept_answers
+
+    kept_marking =
+      tx.keeps_rule("only the right choice acknowledges", rules.marked_truly(before, after))
+    proved require kept_marking
   }
 }

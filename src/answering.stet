@@ -1,0 +1,38 @@
+// How staff acknowledge a notice.
+import calls { Seen }
+import server/backend { Tx, User }
+import server/private_rows { Private }
+import ./access
+import ./saved/answer_rows { Acknowledgement, Answer, FirstAttempt }
+import ./saved/notice_rows { Wording }
+import ./state { State }
+
+const changed_meanwhile = "This notice has just changed. Read it again before you answer."
+
+// Saves one try, and returns whether the notice is now acknowledged.
+export mutation pick(
+  user: User,
+  edit db: State,
+  edit tx: Tx,
+  id: Text,
+  seen: Seen<Wording>,
+  choice: Int,
+) -> Bool {
+  notice = access.notice_to_answer(db, user, id)
+  earlier = access.own_answer(db, user, id)
+  if earlier?.acknowledgement is not none { return true }
+
+  seen.check_unchanged(notice.wording, message: changed_meanwhile)
+  if not notice.wording.has_choice(choice) { fail calls.invalid("Pick one of the choices.") }
+
+  is_right = access.is_right(db, id, choice)
+  var answer = earlier else Answer { first: FirstAttempt { choice, is_wrong: not is_right } }
+  if is_right {
+    answer.acknowledgement = Acknowledgement { choice, at: tx.now }
+  } else if not answer.wrong_choices.has(choice) {
+    answer.wrong_choices.push(choice)
+  }
+
+  db.answers.put((id, user.id), Private(user.id, answer))
+  is_right
+}
