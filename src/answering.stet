@@ -4,7 +4,8 @@ import server/backend { Tx, User }
 import server/private_rows { Private }
 import ./access
 import ./saved/answer_rows { Acknowledgement, Answer, FirstAttempt }
-import ./saved/notice_rows { Wording }
+import ./saved/notice_rows { Version }
+import ./saved/tally_rows { Tally }
 import ./state { State }
 
 const changed_meanwhile = "This notice has just changed. Read it again before you answer."
@@ -15,18 +16,23 @@ export mutation pick(
   edit db: State,
   edit tx: Tx,
   id: Text,
-  seen: Seen<Wording>,
+  seen: Seen<Version>,
   choice: Int,
 ) -> Bool {
   notice = access.notice_to_answer(db, user, id)
   earlier = access.own_answer(db, user, id)
   if earlier?.acknowledgement is not none { return true }
 
-  seen.check_unchanged(notice.wording, message: changed_meanwhile)
+  seen.check_unchanged(notice.version(), message: changed_meanwhile)
   if not notice.wording.has_choice(choice) { fail calls.invalid("Pick one of the choices.") }
 
   is_right = access.is_right(db, id, choice)
-  var answer = earlier else Answer { first: FirstAttempt { choice, is_wrong: not is_right } }
+  var answer = earlier else Answer {
+    first: FirstAttempt { notice_id: id, round: notice.round(), choice, is_wrong: not is_right },
+  }
+
+  if earlier is none { count(edit db, answer.first) }
+
   if is_right {
     answer.acknowledgement = Acknowledgement { choice, at: tx.now }
   } else if not answer.wrong_choices.has(choice) {
@@ -35,4 +41,10 @@ export mutation pick(
 
   db.answers.put((id, user.id), Private(user.id, answer))
   is_right
+}
+
+fn count(edit db: State, first: FirstAttempt) {
+  var tally = db.tallies.get((first.notice_id, first.round)) else Tally {}
+  tally.count(first.is_wrong)
+  db.tallies.put((first.notice_id, first.round), tally)
 }

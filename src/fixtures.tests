@@ -1,11 +1,13 @@
 // The people and the notice that most scenes start from.
 import calls { ExportCall, Seen }
 import server/scenarios { TestClient }
+import ./account { joined }
 import ./people { invited }
 import ./posting { Details }
-import ./saved/notice_rows { Choice, Title, Wording }
+import ./saved/notice_rows { Choice, Message, Title, Wording }
 import ./reading
 import ./answering
+import ./upkeep
 
 // The ids of the fridge notice's choices. Only the second is right.
 pub const at_opening = 1
@@ -39,10 +41,23 @@ pub fn posted() -> (TestClient, Text) {
 // The call that picks a choice, on the notice as `person` sees it now.
 pub fn picking(person: TestClient, id: Str, choice: Int) -> ExportCall<Bool> {
   shown = person.send(Server.reading.open(id))
-  Server.answering.pick(id, Seen.of(shown.wording), choice)
+  Server.answering.pick(id, Seen.of(shown.version), choice)
 }
 
 // Returns whether they've acknowledged the notice.
 pub fn picks(person: TestClient, id: Str, choice: Int) -> Bool {
   person.send(picking(person, id, choice))
+}
+
+// Has each of these people join, and pick `choice`.
+pub fn first_attempts(id: Str, names: [Str], choice: Int) {
+  for name in names { _ = picks(joined(name), id, choice) }
+}
+
+pub fn clarifying(
+  manager: TestClient,
+  id: Str,
+  text: Message = "That's all day long.",
+) -> ExportCall<()> {
+  Server.upkeep.clarify(id, Seen.of(manager.send(Server.reading.open(id)).version), text)
 }

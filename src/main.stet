@@ -24,6 +24,7 @@ claim never uses private_rows.read_as except [
   access.is_right,
   access.own_answer,
   state.State.rules,
+  state.State.invariants,
 ]
 
 // Nothing can test a choice without saving it as a try.

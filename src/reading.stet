@@ -3,15 +3,19 @@ import server/backend { User }
 import ./access
 import ./account
 import ./saved/answer_rows { Acknowledgement }
-import ./saved/notice_rows { Wording }
+import ./saved/notice_rows { Version }
 import ./state { State }
+
+pub data SignedText { text: Text, writer: Text, at: Moment }
 
 // `wrong_choices` and `acknowledgement` are the reader's own.
 pub data ShownNotice {
   id: Text,
-  wording: Wording,
+  version: Version,
   writer: Text,
   posted_at: Moment,
+  clarifications: List<SignedText>,
+  is_unclear: Bool,
   wrong_choices: List<Int>,
   acknowledgement: Acknowledgement?,
 }
@@ -21,9 +25,15 @@ export query open(user: User, db: State, id: Text) -> ShownNotice {
   answer = access.own_answer(db, user, id)
   ShownNotice {
     id,
-    wording: notice.wording,
+    version: notice.version(),
     writer: account.name_of(db, notice.writer_id),
     posted_at: notice.posted_at,
+    clarifications: notice.clarifications.map(added => SignedText {
+      text: added.text,
+      writer: account.name_of(db, added.writer_id),
+      at: added.at,
+    }),
+    is_unclear: db.is_unclear(id, notice),
     wrong_choices: answer?.wrong_choices else [],
     acknowledgement: answer?.acknowledgement,
   }

@@ -67,6 +67,55 @@ pub fn marked_truly(before: State, after: State) -> Bool {
   })
 }
 
+pub fn counted_in_current_round(before: State, after: State) -> Bool {
+  after.answers.all_changes(before.answers, (key, old_row, new_row) => {
+    first = inside(new_row)?.first else return true
+    old_row is not none
+      or (first.notice_id == key.0 and after.notices.get(key.0)?.clarifications.size == first.round)
+  })
+}
+
+pub fn unclear_at_a_third(before: State, after: State) -> Bool {
+  after.tallies.all_changes(before.tallies, (_, old_tally, new_tally) => {
+    tally = new_tally else return false
+    is_a_third = i128(tally.wrong) * 3 >= i128(tally.first_attempts)
+    tally.is_unclear == (is_a_third or old_tally?.is_unclear == true)
+  })
+}
+
+pub fn clarifications_stay(before: State, after: State) -> Bool {
+  after.notices.all_changes(before.notices, (_, old_notice, new_notice) => {
+    earlier = old_notice?.clarifications else return true
+    later = new_notice?.clarifications else return true
+    later.size >= earlier.size and later[..earlier.size] == earlier
+  })
+}
+
+// A person has one answer to a notice, so this is what keeps their later tries from counting.
+pub fn tallies_add_up(before: State, after: State) -> Bool {
+  after.answers.totals_match(
+    before.answers,
+    key: row => tally_key(row),
+    amount: _ => 1,
+    totals: after.tallies,
+    totals_before: before.tallies,
+    total: tally => tally.first_attempts,
+  )
+    and after.answers.totals_match(
+      before.answers,
+      key: row => tally_key(row),
+      amount: row => if inside(some(row))?.first.is_wrong == true { 1 } else { 0 },
+      totals: after.tallies,
+      totals_before: before.tallies,
+      total: tally => tally.wrong,
+    )
+}
+
+fn tally_key(row: Private<Answer>) -> (Text, Int) {
+  first = inside(some(row))?.first else panic("a row's owner can read it")
+  (first.notice_id, first.round)
+}
+
 // The rules look inside everyone's rows, and only ever answer yes or no.
 fn inside<T: Copy + Owned>(row: Private<T>?) -> T? {
   stored = try row

@@ -8,11 +8,13 @@ import ./roles { Role }
 import ./rules
 import ./saved/answer_rows { Answer }
 import ./saved/notice_rows { Notice }
+import ./saved/tally_rows { Tally }
 
 // A form shows the message that follows each `where`.
 pub type UserName = Text
   where not it.is_blank() and it.char_count() <= 100, "Enter a name of up to 100 characters."
 
+// main.stet lists the only functions that can look inside a `Private` row.
 pub type State {
   // By user id. Show these to others, and not email addresses.
   pub names: store.Table<Text, UserName> = store.Table(),
@@ -21,11 +23,17 @@ pub type State {
   pub right_choices: store.Table<Text, Private<Int>> = store.Table(),
   // By the notice's id, and then that of the person who owns the answer.
   pub answers: store.Table<(Text, Text), Private<Answer>> = store.Table(),
+  // By the notice's id, and then the round.
+  pub tallies: store.Table<(Text, Int), Tally> = store.Table(),
 }
 
 pub State is store.Tables
 
 pub fn State.has_been_tried(self, notice_id: Str) -> Bool { @answers.count_under(notice_id) > 0 }
+
+pub fn State.is_unclear(self, id: Str, notice: Notice) -> Bool {
+  @tallies.get((id, notice.round()))?.is_unclear else false
+}
 
 pub const database = saved_state.Database<State>.new()
 
@@ -49,7 +57,7 @@ pub State is saved_state.Stored {
   // nothing is saved. To add a rule, copy one of these, and test it in state.tests.
   fn rules(before: State, after: State, edit tx: saved_state.Tx) {
     // A new table won't compile until it's listed here. Give it a rule, or write `name: _`.
-    State { names, notices: _, right_choices: _, answers: _ } = after
+    State { names, notices: _, right_choices: _, answers: _, tallies: _ } = after
 
     only_own_name = names.all_changes(before.names, (member_id, _, _) => member_id == tx.user_id)
     tx.guard_rule(
@@ -91,5 +99,30 @@ pub State is saved_state.Stored {
     kept_marking =
       tx.keeps_rule("only the right choice acknowledges", rules.marked_truly(before, after))
     proved require kept_marking
+
+    kept_rounds = tx.keeps_rule(
+      "a first attempt counts in the round that it's made in",
+      rules.counted_in_current_round(before, after),
+    )
+    proved require kept_rounds
+
+    kept_marks = tx.keeps_rule(
+      "a third wrong marks a round unclear, for good",
+      rules.unclear_at_a_third(before, after),
+    )
+    proved require kept_marks
+
+    kept_clarifications =
+      tx.keeps_rule("a clarification is never changed", rules.clarifications_stay(before, after))
+    proved require kept_clarifications
+  }
+
+  // These are about all the rows, so a release also tests them on the rows that it starts with.
+  fn invariants(before: State, after: State, edit checks: saved_state.Checks) {
+    kept_tallies = checks.keeps_rule(
+      "a tally counts each first attempt once, and nothing else",
+      rules.tallies_add_up(before, after),
+    )
+    proved require kept_tallies
   }
 }

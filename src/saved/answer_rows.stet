@@ -1,6 +1,7 @@
 // What's saved about one person's tries at one notice's question.
 
-pub data FirstAttempt { choice: Int, is_wrong: Bool }
+// `notice_id` and `round` are the key of the tally that counts it.
+pub data FirstAttempt { notice_id: Text, round: Int, choice: Int, is_wrong: Bool }
 
 // `choice` is the right one, which they've picked.
 pub data Acknowledgement { choice: Int, at: Moment }

@@ -6,6 +6,7 @@ pub type Title = Text where limits.fits(it, 120), "Give it a title of up to 120 
 pub type Body = Text where limits.fits(it, 5_000), "Write the notice, in up to 5,000 characters."
 pub type Prompt = Text where limits.fits(it, 300), "Ask a question of up to 300 characters."
 pub type ChoiceText = Text where limits.fits(it, 200), "Write a choice of up to 200 characters."
+pub type Message = Text where limits.fits(it, 2_000), "Write something, in up to 2,000 characters."
 
 // The writer's page picks the ids, which only have to differ within a question.
 pub data Choice { key id: Int, text: ChoiceText }
@@ -16,7 +17,22 @@ pub type Choices = List<Choice>
 // All that staff read before they answer. It doesn't say which choice is right.
 pub data Wording { title: Title, body: Body, prompt: Prompt, choices: Choices }
 
-pub data Notice { wording: Wording, writer_id: Text, posted_at: Moment }
+pub data Clarification { text: Message, writer_id: Text, at: Moment }
+
+pub data Notice {
+  wording: Wording,
+  writer_id: Text,
+  posted_at: Moment,
+  clarifications: List<Clarification> = [],
+}
+
+// What someone had in front of them when they answered a notice, or clarified it.
+pub data Version { wording: Wording, round: Int }
+
+// The round that a first attempt would now count in (see tally_rows.stet).
+pub fn Notice.round(self) -> Int { @clarifications.size }
+
+pub fn Notice.version(self) -> Version { Version { wording: @wording, round: @round() } }
 
 // Whether two choices would look alike to a reader, or share an id.
 pub fn Wording.repeats_a_choice(self) -> Bool {

@@ -1,0 +1,25 @@
+// How managers look after a notice once it's up.
+import calls { Seen }
+import server/backend { Tx }
+import ./access
+import ./roles { Manager }
+import ./saved/notice_rows { Clarification, Message, Version }
+import ./state { State }
+
+// This begins a new round, which has no first attempts yet, and so isn't marked unclear.
+export mutation clarify(
+  manager: Manager,
+  edit db: State,
+  edit tx: Tx,
+  id: Text,
+  seen: Seen<Version>,
+  text: Message,
+) {
+  var notice = access.managed_notice(db, manager, id)
+  seen.check_unchanged(
+    notice.version(),
+    message: "Another manager has just changed this notice. Read it before you add to it.",
+  )
+  notice.clarifications.push(Clarification { text, writer_id: tx.user_id, at: tx.now })
+  db.notices.put(id, notice)
+}
