@@ -91,29 +91,17 @@ pub fn clarifications_stay(before: State, after: State) -> Bool {
   })
 }
 
-// A person has one answer to a notice, so this is what keeps their later tries from counting.
-pub fn tallies_add_up(before: State, after: State) -> Bool {
-  after.answers.totals_match(
-    before.answers,
-    key: row => tally_key(row),
-    amount: _ => 1,
-    totals: after.tallies,
-    totals_before: before.tallies,
-    total: tally => tally.first_attempts,
-  )
-    and after.answers.totals_match(
-      before.answers,
-      key: row => tally_key(row),
-      amount: row => if inside(some(row))?.first.is_wrong == true { 1 } else { 0 },
-      totals: after.tallies,
-      totals_before: before.tallies,
-      total: tally => tally.wrong,
-    )
+// The key of the tally that counts this answer. A row's owner can always read it, but a proof of a
+// total needs a function that can't panic.
+pub fn tally_key(row: Private<Answer>) -> (Text, Int) {
+  answer = row.read(private_rows.read_as(row.owner)) else return ("", 0)
+  (answer.first.notice_id, answer.first.round)
 }
 
-fn tally_key(row: Private<Answer>) -> (Text, Int) {
-  first = inside(some(row))?.first else panic("a row's owner can read it")
-  (first.notice_id, first.round)
+// What this answer adds to its tally's count of wrong first attempts.
+pub fn wrong_count(row: Private<Answer>) -> Int {
+  answer = row.read(private_rows.read_as(row.owner)) else return 0
+  if answer.first.is_wrong { 1 } else { 0 }
 }
 
 // The rules look inside everyone's rows, and only ever answer yes or no.

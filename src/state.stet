@@ -119,10 +119,27 @@ pub State is saved_state.Stored {
 
   // These are about all the rows, so a release also tests them on the rows that it starts with.
   fn invariants(before: State, after: State, edit checks: saved_state.Checks) {
-    kept_tallies = checks.keeps_rule(
-      "a tally counts each first attempt once, and nothing else",
-      rules.tallies_add_up(before, after),
+    // A person has one answer to a notice, so these keep their later tries from counting.
+    attempts_add_up = after.answers.totals_match(
+      before.answers,
+      key: row => rules.tally_key(row),
+      amount: _ => 1,
+      totals: after.tallies,
+      totals_before: before.tallies,
+      total: tally => tally.first_attempts,
     )
-    proved require kept_tallies
+    kept_attempts = checks.keeps_rule("a tally counts each first attempt once", attempts_add_up)
+    proved require kept_attempts
+
+    wrong_add_up = after.answers.totals_match(
+      before.answers,
+      key: row => rules.tally_key(row),
+      amount: row => rules.wrong_count(row),
+      totals: after.tallies,
+      totals_before: before.tallies,
+      total: tally => tally.wrong,
+    )
+    kept_wrong = checks.keeps_rule("a tally counts each wrong first attempt once", wrong_add_up)
+    proved require kept_wrong
   }
 }
