@@ -1,11 +1,71 @@
 @import "stet/look";
 
-/* The build works out the page's colors from this one. `stet doc PAGE-PARTS.look` has the other settings, and the classes. */
-@palette { color: #0f766e }
+/* Blue ink on paper. Amber is kept for what was unclear, and green for what's right. */
+@palette { color: #2c4f9e; gray: warm }
 
-.sign-in { width: 100%; max-width: 24rem; margin-inline: auto }
+:root {
+  --font-size: 15px;
+  --font-heading: Charter, "Iowan Old Style", Georgia, "Liberation Serif", serif;
+  --wall: light-dark(#f6f2ea, #171513);
+  --right: light-dark(#1b6e45, #6fd3a0);
+  --right-wash: light-dark(#eaf6ef, #16291f);
+  --amber: light-dark(#d98a0b, #e9ac45);
+  --amber-wash: light-dark(#fff5d1, #332a12);
+  --sheet-padding: clamp(1.1rem, 4vw, 2rem);
+}
+
+body { background: var(--wall) }
+main { overflow-wrap: break-word }
+h1 { font-size: 2rem }
+.brand svg { color: var(--primary-text) }
+.byline { color: var(--muted-foreground); font-size: 0.85rem }
+.written { white-space: pre-wrap; overflow-wrap: anywhere }
+.reading { --gap: 1.5rem; width: 100%; max-width: 44rem; margin-inline: auto }
+
+.eyebrow {
+  display: flex;
+  align-items: center;
+  gap: 0.4rem;
+  color: var(--muted-foreground);
+  font-size: 0.75rem;
+  font-weight: 600;
+  letter-spacing: 0.06em;
+  text-transform: uppercase;
+}
+
+/* A sheet of paper, with a pin at its top. */
+.paper {
+  position: relative;
+  display: flex;
+  flex-direction: column;
+  gap: 0.5rem;
+  padding: var(--sheet-padding);
+  border: 1px solid var(--border);
+  border-radius: 4px;
+  background: var(--card);
+  box-shadow: 0 1px 2px #0000000d, 0 10px 20px -14px #00000059;
+  overflow-wrap: anywhere;
+}
+
+.paper::before {
+  content: "";
+  position: absolute;
+  inset: -6px auto auto calc(50% - 7px);
+  width: 14px;
+  height: 14px;
+  border-radius: 50%;
+  background: radial-gradient(circle at 35% 30%, #ffffff99, transparent 45%), var(--pin, var(--primary));
+  box-shadow: 0 2px 3px #00000055;
+}
+
+.paper:has(.badge.warning) { --pin: var(--amber) }
+
+/* Signing in */
+.lobby { max-width: 28rem; margin-inline: auto; padding-top: 12vh }
+.lobby .brand { display: flex; align-items: center; justify-content: center; gap: 0.5rem; color: inherit; font: 700 1.5rem var(--font-heading); text-decoration: none }
+.sign-in { gap: 1rem }
 .signed-out { visibility: hidden }
 .sign-in-again { width: 26rem; border: 0; background: none; box-shadow: none }
 .sign-in-again[open] { display: grid; gap: 1rem }
 .sign-in-again > .row { order: -1 }
-.sign-in-again::backdrop { background: var(--background) }
+.sign-in-again::backdrop { background: var(--wall) }

@@ -1,16 +1,13 @@
 // The first screen, which lists the notices.
 import ../../src/board
-import ./layout { Layout }
+import ./layout { Shell }
 
-view BoardScreen() at "/" in Layout {
+view BoardScreen() at "/" in Shell {
   live cards = await Server.board.mine()
 
-  <header>
-    <h1>"Notices"</h1>
-    <button on.click={Server.sign_out("/")}>"Sign out"</button>
-  </header>
+  <h1>"Notices"</h1>
   if @cards.is_empty() { <p class="empty">"Nothing has been posted for you yet."</p> }
   <ul class="list">
-    for card in @cards { <li>"{card.title} ({card.writer})"</li> }
+    for card in @cards { <li><a href="/notices/{card.id}">{card.title}</a></li> }
   </ul>
 }

@@ -1,4 +1,12 @@
 // What the screens share.
+import avatar { Avatar }
+import drafts
+import icons { Icon }
+import router
+import widgets/dialog
+import widgets/menus
+import widgets/toasts
+import ../../src/account { Me }
 import ./sign_in { SignInAgain }
 
 // Goes around every screen.
@@ -6,13 +14,69 @@ pub view Layout(children: view()) {
   <title>"One Question"</title>
   if Server.session_ended { <SignInAgain/> }
 
-  // Put any header in here too. An invisible screen keeps its typing and its scroll position.
-  <div class.signed-out={Server.session_ended}>
-    <main class="flow narrow">children()</main>
-  </div>
+  // An invisible screen keeps its typing and its scroll position.
+  <div class.signed-out={Server.session_ended}>children()</div>
+  <dialog.ConfirmDialog/>
+  <toasts.ToastList/>
 
   // The last title wins, and the screen's may be private.
   if Server.session_ended { <title>"Sign in again"</title> }
+}
+
+// Goes around the screens that need an account.
+pub view Shell(children: view()) in Layout {
+  live me = await Server.account.me()
+  live section = router.segments().first() else "notices"
+
+  task live { await Server.follow_changes() }
+
+  <div class="shell">
+    <header>
+      <Brand/>
+      <nav>
+        <a href="/" aria-current={if @section == "notices" { "page" }}>
+          <Icon name={icons.pin}/>"Board"
+        </a>
+        if @me.is_manager {
+          <a href="/people" aria-current={if @section == "people" { "page" }}>
+            <Icon name={icons.users}/>"People"
+          </a>
+        }
+      </nav>
+      <AccountMenu me={@me}/>
+    </header>
+    <main class="flow">
+      children()
+      <drafts.UnsavedDrafts/>
+    </main>
+  </div>
+}
+
+view AccountMenu(me: Me) {
+  <div class="row">
+    <menus.Menu class="ghost" aria-label="Your account">
+      view label() {
+        <Avatar name={me.name}/>
+        <span class="wide-only">{me.name}</span>
+      }
+      <menus.MenuLink href="/account">"Password"</menus.MenuLink>
+      <menus.MenuItem on.click={Server.sign_out("/")}>"Sign out"</menus.MenuItem>
+    </menus.Menu>
+  </div>
+}
+
+// Goes around the screens that a visitor can see.
+pub view LobbyLayout(children: view()) in Layout { <Lobby>children()</Lobby> }
+
+pub view Lobby(children: view()) {
+  <main class="flow lobby">
+    <Brand/>
+    children()
+  </main>
+}
+
+view Brand() {
+  <a class="brand" href="/"><Icon name={icons.message_circle_question_mark}/>"One Question"</a>
 }
 
 // An input and its label. If what's typed is refused, Stet puts the reason after the label, inside

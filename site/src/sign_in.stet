@@ -3,8 +3,9 @@ import ../../src/account
 import ./layout { Field }
 
 pub view SignInForm() {
-  <div class="card stack sign-in">
-    <h1>"Welcome"</h1>
+  <div class="paper sign-in">
+    <h1>"Staff notices"</h1>
+    <p class="muted">"Read each notice, and answer one question to show that it made sense."</p>
     <form on.submit={await Server.account.sign_in(form)}>
       <Field label="Email" name="email" type="email" required autocomplete="username"/>
       <Field
