@@ -9,14 +9,23 @@ import ./saved/notice_rows { Notice }
 import ./state { State }
 
 // The notices that `user` may read, with their ids, newest first.
-pub fn notices(db: State, _user: User) -> List<(Text, Notice)> {
-  db.notices.all().reversed().to_list()
+pub fn notices(db: State, user: User) -> List<(Text, Notice)> {
+  (is_manager, team_id) = (roles.is_manager(user.role), db.team_of.get(user.id))
+  db.notices.all().reversed().to_list().filter(((_, found)) => is_manager or is_for(found, team_id))
+}
+
+// Whether the notice is for staff in this team, or with none, for those who aren't in one.
+pub fn is_for(found: Notice, team_id: Text?) -> Bool {
+  team_ids = found.addressing.team_ids
+  team_ids.is_empty() or (team_id is some(id) and team_ids.has(id))
 }
 
 const no_such_notice = "That notice isn't on your board. It may have been deleted."
 
-pub fn notice(db: State, _user: User, id: Str) -> Notice {
-  db.notices.get(id) else fail calls.not_found(no_such_notice)
+pub fn notice(db: State, user: User, id: Str) -> Notice {
+  found = db.notices.get(id) else fail calls.not_found(no_such_notice)
+  if roles.is_manager(user.role) or is_for(found, db.team_of.get(user.id)) { return found }
+  fail calls.not_found(no_such_notice)
 }
 
 pub fn notice_to_answer(db: State, user: User, id: Str) -> Notice {
@@ -37,12 +46,6 @@ pub fn notice_to_rewrite(db: State, manager: Manager, id: Str) -> Notice {
   found = managed_notice(db, manager, id)
   if found.writer_id != manager.id and not roles.is_admin(manager.role) {
     fail calls.forbidden("Only its writer or an admin can edit or delete a notice.")
-  }
-
-  if db.has_been_tried(id) {
-    fail calls.invalid(
-      "Someone has tried this question, so the notice can't be edited or deleted. You can clarify it, or archive it."
-    )
   }
 
   found

@@ -1,10 +1,11 @@
 // The people and the notice that most scenes start from.
 import calls { ExportCall, Seen }
+import time
 import server/scenarios { TestClient }
 import ./account { joined }
 import ./people { invited }
 import ./posting { Details }
-import ./saved/notice_rows { Choice, Message, Title, Wording }
+import ./saved/notice_rows { Addressing, Choice, Message, Title, Wording }
 import ./reading
 import ./answering
 import ./upkeep
@@ -26,7 +27,16 @@ pub fn fridge_notice(title: Title = "Fridge checks") -> Details {
     ],
   }
 
-  Details { wording, right_choice: every_four_hours }
+  Details { wording, right_choice: every_four_hours, addressing: Addressing {} }
+}
+
+pub fn for_teams(title: Title, team_ids: List<Text>) -> Details {
+  Details { ..fridge_notice(title: title), addressing: Addressing { team_ids } }
+}
+
+// A scene starts on 2027-03-01.
+pub fn due_on(title: Title, day: Str) -> Details {
+  Details { ..fridge_notice(title: title), addressing: Addressing { due: time.Date.parse(day) } }
 }
 
 pub fn new_manager(name: Str) -> TestClient { invited(name, :manager).0 }

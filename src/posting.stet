@@ -1,14 +1,16 @@
 // How managers post notices, and edit or delete them.
 import calls { Edit, Seen }
+import time
 import server/backend { Tx }
 import server/private_rows { Private }
 import ./access
 import ./roles { Manager }
-import ./saved/notice_rows { Notice, Wording }
+import ./saved/notice_rows { Addressing, Notice, Wording }
 import ./state { State }
+import ./teams
 
 // What a manager fills in. It has the right choice, so it's never sent to staff.
-pub data Details { wording: Wording, right_choice: Int? }
+pub data Details { wording: Wording, right_choice: Int?, addressing: Addressing }
 
 export query details(manager: Manager, db: State, id: Text) -> Details {
   saved_details(db, manager, id)
@@ -17,35 +19,71 @@ export query details(manager: Manager, db: State, id: Text) -> Details {
 // Returns the new notice's id.
 export mutation post(_: Manager, edit db: State, edit tx: Tx, typed: Details) -> Text {
   right_choice = checked_right_choice(typed)
+  check_addressing(db, typed.addressing, none, tx.now)
   id = tx.new_id()
-  db.notices.insert(id, Notice { wording: typed.wording, writer_id: tx.user_id, posted_at: tx.now })
+  db.notices.insert(id, Notice {
+    wording: typed.wording,
+    addressing: typed.addressing,
+    writer_id: tx.user_id,
+    posted_at: tx.now,
+  })
+
   db.right_choices.insert(id, Private(tx.user_id, right_choice))
   id
 }
 
+// Once the question has been tried, only the addressing can change.
 export mutation update(
   manager: Manager,
   edit db: State,
+  edit tx: Tx,
   id: Text,
   change: Edit<Details>,
 ) -> Details {
-  notice = access.notice_to_rewrite(db, manager, id)
-  typed = change.over(saved_details(db, manager, id))
-  db.right_choices.put(id, Private(notice.writer_id, checked_right_choice(typed)))
-  db.notices.put(id, Notice { ..notice, wording: typed.wording })
+  (notice, saved) = (access.notice_to_rewrite(db, manager, id), saved_details(db, manager, id))
+  typed = change.over(saved)
+  check_addressing(db, typed.addressing, saved.addressing.due, tx.now)
+  if typed.wording != saved.wording or typed.right_choice != saved.right_choice {
+    check_untried(db, id)
+    db.right_choices.put(id, Private(notice.writer_id, checked_right_choice(typed)))
+  }
+
+  db.notices.put(id, Notice { ..notice, wording: typed.wording, addressing: typed.addressing })
   typed
 }
 
 export mutation delete(manager: Manager, edit db: State, id: Text, seen: Seen<Wording>) {
   if not db.notices.has(id) { return }
   seen.check_unchanged(access.notice_to_rewrite(db, manager, id).wording)
+  check_untried(db, id)
   db.notices.remove(id)
   db.right_choices.remove(id)
 }
 
+fn check_untried(db: State, id: Str) {
+  if db.has_been_tried(id) {
+    fail calls.invalid(
+      "Someone has tried this question, so the notice can't be reworded or deleted. You can clarify it, or archive it."
+    )
+  }
+}
+
+// A due date that has passed may be kept, but not chosen. The server doesn't know the writer's time
+// zone, so it goes by the last one on Earth.
+fn check_addressing(db: State, typed: Addressing, saved_due: time.Date?, now: Moment) {
+  for id in typed.team_ids { _ = teams.name_of(db, id) }
+  if typed.due != saved_due and typed.due is some(due) and due < time.date(now - 12h) {
+    fail calls.invalid("That date has already passed.")
+  }
+}
+
 fn saved_details(db: State, manager: Manager, id: Str) -> Details {
   notice = access.managed_notice(db, manager, id)
-  Details { wording: notice.wording, right_choice: access.right_choice(db, manager, id) }
+  Details {
+    wording: notice.wording,
+    right_choice: access.right_choice(db, manager, id),
+    addressing: notice.addressing,
+  }
 }
 
 // Refuses a question that staff couldn't fairly answer.

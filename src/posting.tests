@@ -1,7 +1,7 @@
-import server/scenarios { kill, start }
+import server/scenarios { kill, start, wait }
 import ./account { joined, signed_in }
 import ./board
-import ./fixtures { fridge_notice, new_manager, posted }
+import ./fixtures { at_closing, due_on, fridge_notice, new_manager, picks, posted }
 import ./main { play }
 
 with scenarios
@@ -71,5 +71,22 @@ test "staff can't post, or read a notice's right choice" {
     expect ann.send(Server.posting.post(fridge_notice())) fails e and e.kind is :forbidden
     expect ann.send(Server.posting.details(id)) fails e
       and e.message == "You don't have permission to do that."
+  })
+}
+
+test "a due date can be moved after the question is tried, but not into the past" {
+  play(() => {
+    (maya, first) = (new_manager("maya"), due_on("Bins", "2027-03-01"))
+    expect maya.send(Server.posting.post(due_on("Bins", "2027-02-27"))) fails e
+      and e.message == "That date has already passed."
+    id = maya.send(Server.posting.post(first))
+    _ = picks(joined("ann"), id, at_closing)
+    wait(72h)
+    _ = maya.send(Server.posting.update(id, Edit.of(first, first)))
+    expect maya.send(
+      Server.posting.update(id, Edit.of(first, due_on("Bins", "2027-03-02")))
+    ) fails e and e.message == "That date has already passed."
+    _ = maya.send(Server.posting.update(id, Edit.of(first, due_on("Bins", "2027-03-09"))))
+    expect maya.send(Server.posting.details(id)) == due_on("Bins", "2027-03-09")
   })
 }

@@ -1,10 +1,12 @@
 // One notice, as the person who is reading it sees it.
+import time
 import server/backend { User }
 import ./access
 import ./account
 import ./saved/answer_rows { Acknowledgement }
 import ./saved/notice_rows { Version }
 import ./state { State }
+import ./teams
 
 pub data SignedText { text: Text, writer: Text, at: Moment }
 
@@ -14,6 +16,8 @@ pub data ShownNotice {
   version: Version,
   writer: Text,
   posted_at: Moment,
+  audience: Text,
+  due: time.Date?,
   clarifications: List<SignedText>,
   is_unclear: Bool,
   wrong_choices: List<Int>,
@@ -28,6 +32,8 @@ export query open(user: User, db: State, id: Text) -> ShownNotice {
     version: notice.version(),
     writer: account.name_of(db, notice.writer_id),
     posted_at: notice.posted_at,
+    audience: teams.audience(db, notice),
+    due: notice.addressing.due,
     clarifications: notice.clarifications.map(added => SignedText {
       text: added.text,
       writer: account.name_of(db, added.writer_id),

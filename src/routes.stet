@@ -10,6 +10,7 @@ import ./posting
 import ./reading
 import ./reset
 import ./state { database }
+import ./teams
 import ./upkeep
 
 // To keep one user from filling the server, add `calls_per_tenant` (`stet doc OVERLOAD`).
@@ -28,6 +29,7 @@ pub fn add(edit router: backend.Router) {
   posting.add_routes(edit router)
   reading.add_routes(edit router)
   reset.add_routes(edit router)
+  teams.add_routes(edit router)
   upkeep.add_routes(edit router)
   backend.add_sign_out(edit router, database)
   router.background(() => account_mail.send_codes(database))

@@ -8,7 +8,9 @@ import ./state { State }
 pub fn only_managers_manage(before: State, after: State, tx: Tx) -> Bool {
   roles.is_manager(tx.role)
     or (after.notices.all_changes(before.notices, (_, _, _) => false)
-      and after.right_choices.all_changes(before.right_choices, (_, _, _) => false))
+      and after.right_choices.all_changes(before.right_choices, (_, _, _) => false)
+      and after.teams.all_changes(before.teams, (_, _, _) => false)
+      and after.team_of.all_changes(before.team_of, (_, _, _) => false))
 }
 
 pub fn posted_in_own_name(before: State, after: State, tx: Tx) -> Bool {

@@ -4,6 +4,7 @@ import server/members
 import server/private_rows { Private }
 import server/saved_state
 import server/store
+import ../share/limits
 import ./roles { Role }
 import ./rules
 import ./saved/answer_rows { Answer }
@@ -11,13 +12,16 @@ import ./saved/notice_rows { Notice }
 import ./saved/tally_rows { Tally }
 
 // A form shows the message that follows each `where`.
-pub type UserName = Text
-  where not it.is_blank() and it.char_count() <= 100, "Enter a name of up to 100 characters."
+pub type UserName = Text where limits.fits(it, 100), "Enter a name of up to 100 characters."
+
+pub type TeamName = Text where limits.fits(it, 40), "Enter a name of up to 40 characters."
 
 // main.stet lists the only functions that can look inside a `Private` row.
 pub type State {
   // By user id. Show these to others, and not email addresses.
   pub names: store.Table<Text, UserName> = store.Table(),
+  pub teams: store.Table<Text, TeamName> = store.Table(),  // by id
+  pub team_of: store.Table<Text, Text> = store.Table(),    // a team's id, by user id
   pub notices: store.Table<Text, Notice> = store.Table(),  // by id
   // The id of each notice's right choice, which its writer owns.
   pub right_choices: store.Table<Text, Private<Int>> = store.Table(),
@@ -57,7 +61,8 @@ pub State is saved_state.Stored {
   // nothing is saved. To add a rule, copy one of these, and test it in state.tests.
   fn rules(before: State, after: State, edit tx: saved_state.Tx) {
     // A new table won't compile until it's listed here. Give it a rule, or write `name: _`.
-    State { names, notices: _, right_choices: _, answers: _, tallies: _ } = after
+    State { names, teams: _, team_of: _, notices: _, right_choices: _, answers: _, tallies: _ } =
+      after
 
     only_own_name = names.all_changes(before.names, (member_id, _, _) => member_id == tx.user_id)
     tx.guard_rule(
@@ -66,7 +71,7 @@ pub State is saved_state.Stored {
     )
 
     kept_managing = tx.keeps_rule(
-      "only a manager can post or change a notice",
+      "only a manager can change notices or teams",
       rules.only_managers_manage(before, after, tx),
     )
     proved require kept_managing

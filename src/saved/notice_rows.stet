@@ -1,4 +1,5 @@
 // What's saved about a notice. A form shows the message that follows each `where`.
+import time
 import unicode
 import ../../share/limits { max_choices, min_choices }
 
@@ -17,10 +18,15 @@ pub type Choices = List<Choice>
 // All that staff read before they answer. It doesn't say which choice is right.
 pub data Wording { title: Title, body: Body, prompt: Prompt, choices: Choices }
 
+// Whom a notice is for, and when they should have acknowledged it by. With no teams, it's for
+// everyone.
+pub data Addressing { team_ids: List<Text> = [], due: time.Date? = none }
+
 pub data Clarification { text: Message, writer_id: Text, at: Moment }
 
 pub data Notice {
   wording: Wording,
+  addressing: Addressing,
   writer_id: Text,
   posted_at: Moment,
   clarifications: List<Clarification> = [],
