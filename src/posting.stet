@@ -16,6 +16,8 @@ export query details(manager: Manager, db: State, id: Text) -> Details {
   saved_details(db, manager, id)
 }
 
+export query has_been_tried(_: Manager, db: State, id: Text) -> Bool { db.has_been_tried(id) }
+
 // Returns the new notice's id.
 export mutation post(_: Manager, edit db: State, edit tx: Tx, typed: Details) -> Text {
   right_choice = checked_right_choice(typed)
