@@ -21,6 +21,9 @@ h1 { font-size: 2rem }
 .byline { color: var(--muted-foreground); font-size: 0.85rem }
 .written { white-space: pre-wrap; overflow-wrap: anywhere }
 .reading { --gap: 1.5rem; width: 100%; max-width: 44rem; margin-inline: auto }
+.person { display: inline-flex; align-items: center; gap: 0.6rem; vertical-align: middle }
+.track { height: 0.55rem; border-radius: 1rem; background: var(--muted); overflow: hidden }
+.fill { height: 100%; border-radius: inherit; background: var(--bar, var(--primary)); print-color-adjust: exact }
 
 .eyebrow {
   display: flex;

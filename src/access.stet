@@ -4,7 +4,7 @@ import calls
 import server/backend { User }
 import server/private_rows
 import ./roles { Manager }
-import ./saved/answer_rows { Answer }
+import ./saved/answer_rows { Answer, FirstAttempt }
 import ./saved/notice_rows { Notice }
 import ./state { State }
 
@@ -66,4 +66,23 @@ pub fn is_right(db: State, id: Str, choice: Int) -> Bool {
 pub fn own_answer(db: State, user: User, id: Str) -> Answer? {
   stored = try db.answers.get((id, user.id))
   stored.read(private_rows.read_as(user.id)) else panic("an answer is saved under its owner's id")
+}
+
+// A manager gets the first attempts without who made them.
+pub fn first_attempts(db: State, _manager: Manager, id: Str) -> List<FirstAttempt> {
+  db.answers.all()
+    .under(id)
+    .values()
+    .filter_map(stored => stored.read(private_rows.read_as(stored.owner))?.first)
+}
+
+// When each person acknowledged the notice, by their id.
+pub fn acknowledgements(db: State, _manager: Manager, id: Str) -> Map<Text, Moment> {
+  var times = Map<Text, Moment>()
+  for stored in db.answers.all().under(id).values() {
+    answer = stored.read(private_rows.read_as(stored.owner))
+    if answer?.acknowledgement is some(acknowledgement) { times[stored.owner] = acknowledgement.at }
+  }
+
+  times
 }

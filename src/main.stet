@@ -23,6 +23,8 @@ claim never uses private_rows.read_as except [
   access.right_choice,
   access.is_right,
   access.own_answer,
+  access.first_attempts,
+  access.acknowledgements,
   state.State.rules,
   state.State.invariants,
 ]

@@ -9,6 +9,8 @@ import ./people
 import ./posting
 import ./reading
 import ./reset
+import ./results
+import ./roster
 import ./state { database }
 import ./teams
 import ./upkeep
@@ -29,6 +31,8 @@ pub fn add(edit router: backend.Router) {
   posting.add_routes(edit router)
   reading.add_routes(edit router)
   reset.add_routes(edit router)
+  results.add_routes(edit router)
+  roster.add_routes(edit router)
   teams.add_routes(edit router)
   upkeep.add_routes(edit router)
   backend.add_sign_out(edit router, database)

@@ -33,6 +33,8 @@ pub type State {
 
 pub State is store.Tables
 
+pub fn State.team_name_of(self, user_id: Str) -> TeamName? { @teams.get(try @team_of.get(user_id)) }
+
 pub fn State.has_been_tried(self, notice_id: Str) -> Bool { @answers.count_under(notice_id) > 0 }
 
 pub fn State.is_unclear(self, id: Str, notice: Notice) -> Bool {

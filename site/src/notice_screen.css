@@ -8,3 +8,11 @@
   background: var(--amber-wash);
   font-size: 1rem;
 }
+
+/* A manager has the notice on one side, and its results on the other. */
+.desk { display: grid; grid-template-columns: minmax(0, 1fr); align-items: start; gap: 1.5rem }
+.desk > .stack { gap: 1.5rem }
+
+@media (min-width: 60rem) {
+  .desk { grid-template-columns: minmax(0, 4fr) minmax(0, 3fr) }
+}

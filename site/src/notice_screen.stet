@@ -2,9 +2,13 @@
 import icons { Icon }
 import ../../src/account
 import ../../src/reading { ShownNotice, SignedText }
+import ../../src/results
+import ../../src/roster
 import ./layout { Shell }
 import ./parts { Byline, UnclearBadge }
 import ./question { Question }
+import ./results_panel { ResultsPanel }
+import ./roster_panel { RosterPanel }
 
 view NoticeScreen(id: Text) at "/notices/{id}" in Shell {
   live me = await Server.account.me()
@@ -27,7 +31,20 @@ view StaffView(notice: ShownNotice) {
 }
 
 view ManagerView(notice: ShownNotice) {
-  <Paper notice={notice}/>
+  live found = Server.results.of(notice.id)
+  live people = Server.roster.of(notice.id)
+
+  <div class="desk">
+    <div class="stack">
+      <Paper notice={notice}/>
+    </div>
+    <div class="stack">
+      if @found is some(found) {
+        <ResultsPanel prompt={notice.version.wording.prompt} found={found}/>
+      }
+      if @people is some(people) { <RosterPanel people={people}/> }
+    </div>
+  </div>
 }
 
 view Paper(notice: ShownNotice) {

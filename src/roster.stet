@@ -1,0 +1,52 @@
+// Who has acknowledged a notice, and who is still outstanding.
+import fields
+import server/backend { Request }
+import server/members { Member, Members }
+import ./access
+import ./account
+import ./roles { Manager }
+import ./state { database, State }
+
+pub data Entry { key id: Text, name: Text, team: Text, is_invited: Bool, acknowledged_at: Moment? }
+
+pub Entry is fields.Fields
+
+pub data Roster { outstanding: List<Entry> = [], acknowledged: List<Entry> = [] }
+
+export query of(manager: Manager, request: Request, id: Text) -> Roster {
+  staff = current_staff(database.members())
+  database.read(request, db => for_notice(db, manager, staff, id))
+}
+
+// The people who are expected to answer. That includes those who haven't accepted their invitation.
+pub fn current_staff(accounts: Members) -> List<Member> {
+  accounts.list().items.filter(member => not member.disabled and not roles.is_manager(member.role))
+}
+
+// An acknowledgement stays on the roster after its person has left, or has changed team or role.
+pub fn for_notice(db: State, manager: Manager, staff: [Member], id: Str) -> Roster {
+  notice = access.managed_notice(db, manager, id)
+  times = access.acknowledgements(db, manager, id)
+  var roster = Roster {}
+  for person_id, at in times {
+    roster.acknowledged.push(Entry { ..entry(db, person_id), acknowledged_at: at })
+  }
+
+  for member in staff {
+    if not times.has(member.id) and access.is_for(notice, db.team_of.get(member.id)) {
+      roster.outstanding.push(Entry { ..entry(db, member.id), is_invited: member.invited })
+    }
+  }
+
+  roster
+}
+
+fn entry(db: State, id: Str) -> Entry {
+  Entry {
+    id,
+    name: account.name_of(db, id),
+    team: db.team_name_of(id) else "",
+    is_invited: false,
+    acknowledged_at: none,
+  }
+}
