@@ -35,3 +35,4 @@
 - A team can only be removed while no person or notice uses it.
 - Managers see who has acknowledged, and totals of first attempts, but no list of who picked what. With few answers they could work it out, so answers aren't anonymous.
 - Someone who is disabled, promoted or moved to another team is no longer outstanding. Their first attempt still counts, and their acknowledgement stays. Someone who has only been invited is outstanding.
+- An archived notice can be read, but not answered, clarified or asked about until it's put back. Archiving doesn't reveal the right choice.

@@ -33,7 +33,16 @@ pub fn notice_to_answer(db: State, user: User, id: Str) -> Notice {
     fail calls.forbidden("Managers don't answer, since they can see the right choice.")
   }
 
-  notice(db, user, id)
+  still_open(notice(db, user, id))
+}
+
+// An archived notice can only be read.
+pub fn still_open(take found: Notice) -> Notice {
+  if found.is_archived {
+    fail calls.invalid("This notice has been archived, so nothing more can be added to it.")
+  }
+
+  found
 }
 
 // Any manager may look after any notice.
@@ -41,10 +50,14 @@ pub fn managed_notice(db: State, _manager: Manager, id: Str) -> Notice {
   db.notices.get(id) else fail calls.not_found(no_such_notice)
 }
 
+pub fn may_rewrite(user: User, found: Notice) -> Bool {
+  roles.is_admin(user.role) or (roles.is_manager(user.role) and found.writer_id == user.id)
+}
+
 // Returns the notice if `manager` may edit or delete it.
 pub fn notice_to_rewrite(db: State, manager: Manager, id: Str) -> Notice {
   found = managed_notice(db, manager, id)
-  if found.writer_id != manager.id and not roles.is_admin(manager.role) {
+  if not may_rewrite(User.of_staff(manager), found) {
     fail calls.forbidden("Only its writer or an admin can edit or delete a notice.")
   }
 

@@ -20,6 +20,9 @@ pub data ShownNotice {
   due: time.Date?,
   clarifications: List<SignedText>,
   is_unclear: Bool,
+  is_archived: Bool,
+  may_edit: Bool,
+  may_delete: Bool,
   wrong_choices: List<Int>,
   acknowledgement: Acknowledgement?,
 }
@@ -40,6 +43,9 @@ export query open(user: User, db: State, id: Text) -> ShownNotice {
       at: added.at,
     }),
     is_unclear: db.is_unclear(id, notice),
+    is_archived: notice.is_archived,
+    may_edit: access.may_rewrite(user, notice),
+    may_delete: access.may_rewrite(user, notice) and not db.has_been_tried(id),
     wrong_choices: answer?.wrong_choices else [],
     acknowledgement: answer?.acknowledgement,
   }

@@ -5,9 +5,10 @@ import ../../src/reading { ShownNotice, SignedText }
 import ../../src/results
 import ../../src/roster
 import ./layout { Shell }
-import ./parts { Byline, UnclearBadge }
+import ./notice_actions { ActionsMenu, Clarify }
+import ./parts { Byline, DueBadge, UnclearBadge }
 import ./question { Question }
-import ./results_panel { ResultsPanel }
+import ./results_panel { ResultsPanel, verdict }
 import ./roster_panel { RosterPanel }
 
 view NoticeScreen(id: Text) at "/notices/{id}" in Shell {
@@ -20,13 +21,13 @@ view NoticeScreen(id: Text) at "/notices/{id}" in Shell {
 
 view StaffView(notice: ShownNotice) {
   <div class="reading stack">
-    if notice.is_unclear {
+    if notice.is_unclear and not notice.is_archived {
       <p class="alert warning">
         "This notice has been misread, and is waiting for a clarification. Read it with care."
       </p>
     }
-    <Paper notice={notice}/>
-    <Question notice={notice}/>
+    <Paper notice={notice} is_done={notice.acknowledgement is not none}/>
+    if notice.acknowledgement is not none or not notice.is_archived { <Question notice={notice}/> }
   </div>
 }
 
@@ -34,9 +35,24 @@ view ManagerView(notice: ShownNotice) {
   live found = Server.results.of(notice.id)
   live people = Server.roster.of(notice.id)
 
+  if notice.is_unclear and not notice.is_archived {
+    <div class="alert warning">
+      <Icon name={icons.triangle_alert}/>
+      <div>
+        <strong>"This notice is marked unclear until you add a clarification."</strong>
+        <p>
+          if notice.version.round > 0 { "Since the last one, " }
+          if @found?.rounds.last() is some(round) { "{verdict(round)}" }
+        </p>
+      </div>
+    </div>
+  }
   <div class="desk">
     <div class="stack">
-      <Paper notice={notice}/>
+      <Paper notice={notice} is_done={@people?.outstanding.is_empty() else false}>
+        view corner() { <ActionsMenu notice={notice}/> }
+        if not notice.is_archived { <Clarify notice={notice}/> }
+      </Paper>
     </div>
     <div class="stack">
       if @found is some(found) {
@@ -47,15 +63,24 @@ view ManagerView(notice: ShownNotice) {
   </div>
 }
 
-view Paper(notice: ShownNotice) {
+// `is_done` says that the due date no longer matters to this reader.
+view Paper(notice: ShownNotice, is_done: Bool, corner: view(), children: view()) {
   <article class="paper">
     <div class="row">
+      <span class="eyebrow">"For: {notice.audience}"</span>
       if notice.is_unclear { <UnclearBadge/> }
+      if notice.is_archived {
+        <span class="badge">"Archived"</span>
+      } else if not is_done {
+        <DueBadge due={notice.due}/>
+      }
+      corner()
     </div>
     <h1>{notice.version.wording.title}</h1>
     <Byline name={notice.writer} at={notice.posted_at}/>
     <p class="notice-text written">{notice.version.wording.body}</p>
     for i, added in notice.clarifications key i { <ClarificationNote added={added}/> }
+    children()
   </article>
 }
 

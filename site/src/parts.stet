@@ -1,6 +1,30 @@
 // Small pieces that several screens draw.
 import icons { Icon }
+import locale
+import time
 import widgets/relative_time { RelativeTime }
+
+// Due dates go by the reader's own calendar.
+var today = locale.local_date(Clock.now())
+
+task follow_the_date {
+  loop {
+    await sleep(1m)
+    @today = locale.local_date(Clock.now())
+  }
+}
+
+pub view DueBadge(due: time.Date?) {
+  day = due else return
+
+  if @today is some(today) and day < today {
+    <span class="badge danger">"Was due {locale.date(day, :month_and_day)}"</span>
+  } else if @today == day {
+    <span class="badge primary">"Due today"</span>
+  } else {
+    <span class="badge">"Due {locale.date(day, :month_and_day)}"</span>
+  }
+}
 
 pub view Byline(name: Str, at: Moment) {
   <span class="byline">"{name} · " <RelativeTime at={at} is_past={true}/></span>

@@ -30,6 +30,7 @@ pub data Notice {
   writer_id: Text,
   posted_at: Moment,
   clarifications: List<Clarification> = [],
+  is_archived: Bool = false,
 }
 
 // What someone had in front of them when they answered a notice, or clarified it.
