@@ -36,3 +36,5 @@
 - Managers see who has acknowledged, and totals of first attempts, but no list of who picked what. With few answers they could work it out, so answers aren't anonymous.
 - Someone who is disabled, promoted or moved to another team is no longer outstanding. Their first attempt still counts, and their acknowledgement stays. Someone who has only been invited is outstanding.
 - An archived notice can be read, but not answered, clarified or asked about until it's put back. Archiving doesn't reveal the right choice.
+- What a colleague has asked could give the answer away, so you only see it once you've acknowledged, unless a manager has chosen to show it sooner. You always see your own, and its reply.
+- Each thing that's asked gets one reply, which any manager can correct. Its asker can remove it until then, and a manager can at any time.

@@ -5,8 +5,11 @@ import server/backend { User }
 import server/private_rows
 import ./roles { Manager }
 import ./saved/answer_rows { Answer, FirstAttempt }
+import ./saved/comment_rows { Comment }
 import ./saved/notice_rows { Notice }
 import ./state { State }
+
+// ## Notices
 
 // The notices that `user` may read, with their ids, newest first.
 pub fn notices(db: State, user: User) -> List<(Text, Notice)> {
@@ -31,6 +34,14 @@ pub fn notice(db: State, user: User, id: Str) -> Notice {
 pub fn notice_to_answer(db: State, user: User, id: Str) -> Notice {
   if roles.is_manager(user.role) {
     fail calls.forbidden("Managers don't answer, since they can see the right choice.")
+  }
+
+  still_open(notice(db, user, id))
+}
+
+pub fn notice_to_ask_about(db: State, user: User, id: Str) -> Notice {
+  if roles.is_manager(user.role) {
+    fail calls.forbidden("Managers add to a notice by clarifying it.")
   }
 
   still_open(notice(db, user, id))
@@ -63,6 +74,8 @@ pub fn notice_to_rewrite(db: State, manager: Manager, id: Str) -> Notice {
 
   found
 }
+
+// ## Right choices and answers
 
 // Only a manager's call has a `Manager` to pass.
 pub fn right_choice(db: State, _manager: Manager, id: Str) -> Int? {
@@ -98,4 +111,28 @@ pub fn acknowledgements(db: State, _manager: Manager, id: Str) -> Map<Text, Mome
   }
 
   times
+}
+
+// ## Comments
+
+// The comments on a notice that `user` may read, with their ids, oldest first. A colleague's might
+// give the right choice away, so it's held back until the reader has found that, unless a manager
+// has shared it.
+pub fn comments(db: State, user: User, id: Str) -> List<(Text, Comment)> {
+  _ = notice(db, user, id)
+  sees_all = roles.is_manager(user.role) or own_answer(db, user, id)?.acknowledgement is not none
+  db.comments.all()
+    .under(id)
+    .to_list()
+    .filter(((_, found)) => sees_all or found.is_shared or found.asker_id == user.id)
+    .map(((key, found)) => (copy key.1, copy found))
+}
+
+pub fn comment(db: State, user: User, id: Str, comment_id: Str) -> Comment {
+  comments(db, user, id).first_where(row => row.0 == comment_id)?.1
+    else fail calls.not_found("That question has been removed.")
+}
+
+pub fn may_remove(user: User, found: Comment) -> Bool {
+  roles.is_manager(user.role) or (found.asker_id == user.id and found.reply is none)
 }

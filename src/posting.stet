@@ -60,6 +60,7 @@ export mutation delete(manager: Manager, edit db: State, id: Text, seen: Seen<Wo
   check_untried(db, id)
   db.notices.remove(id)
   db.right_choices.remove(id)
+  for key in db.comments.all().under(id).keys() { db.comments.remove(key) }
 }
 
 fn check_untried(db: State, id: Str) {

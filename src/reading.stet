@@ -4,11 +4,15 @@ import server/backend { User }
 import ./access
 import ./account
 import ./saved/answer_rows { Acknowledgement }
-import ./saved/notice_rows { Version }
+import ./saved/notice_rows { Message, Version }
 import ./state { State }
 import ./teams
 
-pub data SignedText { text: Text, writer: Text, at: Moment }
+pub data SignedText { text: Message, writer: Text, at: Moment }
+
+pub fn signed(db: State, text: Message, writer_id: Str, at: Moment) -> SignedText {
+  SignedText { text, writer: account.name_of(db, writer_id), at }
+}
 
 // `wrong_choices` and `acknowledgement` are the reader's own.
 pub data ShownNotice {
@@ -37,11 +41,9 @@ export query open(user: User, db: State, id: Text) -> ShownNotice {
     posted_at: notice.posted_at,
     audience: teams.audience(db, notice),
     due: notice.addressing.due,
-    clarifications: notice.clarifications.map(added => SignedText {
-      text: added.text,
-      writer: account.name_of(db, added.writer_id),
-      at: added.at,
-    }),
+    clarifications: notice.clarifications.map(
+      added => signed(db, added.text, added.writer_id, added.at)
+    ),
     is_unclear: db.is_unclear(id, notice),
     is_archived: notice.is_archived,
     may_edit: access.may_rewrite(user, notice),

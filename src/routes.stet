@@ -5,6 +5,7 @@ import ./account
 import ./account_mail
 import ./answering
 import ./board
+import ./discussion
 import ./people
 import ./posting
 import ./reading
@@ -27,6 +28,7 @@ pub fn add(edit router: backend.Router) {
   account.add_routes(edit router)
   answering.add_routes(edit router)
   board.add_routes(edit router)
+  discussion.add_routes(edit router)
   people.add_routes(edit router)
   posting.add_routes(edit router)
   reading.add_routes(edit router)

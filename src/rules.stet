@@ -93,6 +93,17 @@ pub fn clarifications_stay(before: State, after: State) -> Bool {
   })
 }
 
+pub fn staff_only_ask(before: State, after: State, tx: Tx) -> Bool {
+  roles.is_manager(tx.role)
+    or after.comments.all_changes(before.comments, (_, old_comment, new_comment) => {
+      (old_comment is none or old_comment?.asker_id == tx.user_id) and match new_comment {
+        some(comment) =>
+          comment.asker_id == tx.user_id and comment.reply is none and not comment.is_shared
+        none => true
+      }
+    })
+}
+
 // The key of the tally that counts this answer. A row's owner can always read it, but a proof of a
 // total needs a function that can't panic.
 pub fn tally_key(row: Private<Answer>) -> (Text, Int) {

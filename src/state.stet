@@ -8,6 +8,7 @@ import ../share/limits
 import ./roles { Role }
 import ./rules
 import ./saved/answer_rows { Answer }
+import ./saved/comment_rows { Comment }
 import ./saved/notice_rows { Notice }
 import ./saved/tally_rows { Tally }
 
@@ -29,6 +30,8 @@ pub type State {
   pub answers: store.Table<(Text, Text), Private<Answer>> = store.Table(),
   // By the notice's id, and then the round.
   pub tallies: store.Table<(Text, Int), Tally> = store.Table(),
+  // By the notice's id, and then the comment's.
+  pub comments: store.Table<(Text, Text), Comment> = store.Table(),
 }
 
 pub State is store.Tables
@@ -63,8 +66,16 @@ pub State is saved_state.Stored {
   // nothing is saved. To add a rule, copy one of these, and test it in state.tests.
   fn rules(before: State, after: State, edit tx: saved_state.Tx) {
     // A new table won't compile until it's listed here. Give it a rule, or write `name: _`.
-    State { names, teams: _, team_of: _, notices: _, right_choices: _, answers: _, tallies: _ } =
-      after
+    State {
+      names,
+      teams: _,
+      team_of: _,
+      notices: _,
+      right_choices: _,
+      answers: _,
+      tallies: _,
+      comments: _,
+    } = after
 
     only_own_name = names.all_changes(before.names, (member_id, _, _) => member_id == tx.user_id)
     tx.guard_rule(
@@ -122,6 +133,12 @@ pub State is saved_state.Stored {
     kept_clarifications =
       tx.keeps_rule("a clarification is never changed", rules.clarifications_stay(before, after))
     proved require kept_clarifications
+
+    kept_comments = tx.keeps_rule(
+      "staff ask in their own name, and can't reply or share",
+      rules.staff_only_ask(before, after, tx),
+    )
+    proved require kept_comments
   }
 
   // These are about all the rows, so a release also tests them on the rows that it starts with.

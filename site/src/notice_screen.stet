@@ -1,9 +1,11 @@
 // One notice. Staff get its question, and managers get its results.
 import icons { Icon }
 import ../../src/account
+import ../../src/discussion { Discussion }
 import ../../src/reading { ShownNotice, SignedText }
 import ../../src/results
 import ../../src/roster
+import ./discussion_panel { DiscussionPanel }
 import ./layout { Shell }
 import ./notice_actions { ActionsMenu, Clarify }
 import ./parts { Byline, DueBadge, UnclearBadge }
@@ -14,12 +16,17 @@ import ./roster_panel { RosterPanel }
 view NoticeScreen(id: Text) at "/notices/{id}" in Shell {
   live me = await Server.account.me()
   live notice = await Server.reading.open(id)
+  live talk = await Server.discussion.of(id)
 
   <title>{@notice.version.wording.title}</title>
-  if @me.is_manager { <ManagerView notice={@notice}/> } else { <StaffView notice={@notice}/> }
+  if @me.is_manager {
+    <ManagerView notice={@notice} talk={@talk}/>
+  } else {
+    <StaffView notice={@notice} talk={@talk}/>
+  }
 }
 
-view StaffView(notice: ShownNotice) {
+view StaffView(notice: ShownNotice, talk: Discussion) {
   <div class="reading stack">
     if notice.is_unclear and not notice.is_archived {
       <p class="alert warning">
@@ -28,10 +35,11 @@ view StaffView(notice: ShownNotice) {
     }
     <Paper notice={notice} is_done={notice.acknowledgement is not none}/>
     if notice.acknowledgement is not none or not notice.is_archived { <Question notice={notice}/> }
+    <DiscussionPanel notice={notice} talk={talk} is_manager={false}/>
   </div>
 }
 
-view ManagerView(notice: ShownNotice) {
+view ManagerView(notice: ShownNotice, talk: Discussion) {
   live found = Server.results.of(notice.id)
   live people = Server.roster.of(notice.id)
 
@@ -53,6 +61,7 @@ view ManagerView(notice: ShownNotice) {
         view corner() { <ActionsMenu notice={notice}/> }
         if not notice.is_archived { <Clarify notice={notice}/> }
       </Paper>
+      <DiscussionPanel notice={notice} talk={talk} is_manager={true}/>
     </div>
     <div class="stack">
       if @found is some(found) {

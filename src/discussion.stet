@@ -1,0 +1,83 @@
+// What staff ask underneath a notice, and the managers' replies.
+import calls { Edit, Seen }
+import server/backend { Tx, User }
+import ./access
+import ./reading { SignedText, signed }
+import ./roles { Manager }
+import ./saved/comment_rows { Comment, Reply }
+import ./saved/notice_rows { Message }
+import ./state { State }
+
+pub data Thread {
+  key id: Text,
+  asked: SignedText,
+  reply: SignedText?,
+  is_shared: Bool,
+  may_remove: Bool,
+}
+
+// `held_back` is how many more the reader will see once they've acknowledged the notice.
+pub data Discussion { threads: List<Thread>, held_back: Int }
+
+export query of(user: User, db: State, id: Text) -> Discussion {
+  threads = access.comments(db, user, id).map(((comment_id, comment)) => Thread {
+    id: comment_id,
+    asked: signed(db, comment.text, comment.asker_id, comment.at),
+    reply: comment.reply.map(reply => signed(db, reply.text, reply.writer_id, reply.at)),
+    is_shared: comment.is_shared,
+    may_remove: access.may_remove(user, comment),
+  })
+
+  Discussion { held_back: db.comments.count_under(id) - threads.size, threads }
+}
+
+export mutation ask(user: User, edit db: State, edit tx: Tx, id: Text, text: Message) {
+  _ = access.notice_to_ask_about(db, user, id)
+  db.comments.insert((id, tx.new_id()), Comment { text, asker_id: user.id, at: tx.now })
+}
+
+// Adds a reply, or corrects the one that's there.
+export mutation reply(
+  manager: Manager,
+  edit db: State,
+  edit tx: Tx,
+  id: Text,
+  comment_id: Text,
+  change: Edit<Message?>,
+) -> Message? {
+  var comment = access.comment(db, User.of_staff(manager), id, comment_id)
+  text = change.over(comment.reply?.text) else fail calls.invalid("Write a reply.")
+  if comment.reply?.text != text {
+    comment.reply = Reply { text, writer_id: tx.user_id, at: tx.now }
+    db.comments.put((id, comment_id), comment)
+  }
+
+  text
+}
+
+export mutation set_shared(
+  manager: Manager,
+  edit db: State,
+  comment_id: Text,
+  id: Text,
+  is_shared: Bool,
+) {
+  comment = access.comment(db, User.of_staff(manager), id, comment_id)
+  db.comments.put((id, comment_id), Comment { ..comment, is_shared })
+}
+
+export mutation remove(
+  user: User,
+  edit db: State,
+  id: Text,
+  comment_id: Text,
+  seen_reply: Seen<Message?>,
+) {
+  comment = access.comment(db, user, id, comment_id)
+  if not access.may_remove(user, comment) {
+    fail calls.forbidden("You can only remove what you've asked, and only until it has a reply.")
+  }
+
+  seen_reply.check_unchanged(comment.reply?.text)
+  db.comments.remove((id, comment_id))
+}

@@ -1,0 +1,94 @@
+import test_tabs { css }
+import server/scenarios { TestClient, becomes_true }
+import ./account { joined }
+import ./fixtures { at_closing, every_four_hours, new_manager, picks, posted }
+import ./main { play }
+import ./upkeep
+
+with scenarios, test_tabs
+
+// Returns the new comment's id.
+pub fn asks(person: TestClient, id: Str, text: Message) -> Text {
+  person.send(Server.discussion.ask(id, text))
+  person.send(Server.discussion.of(id)).threads.last()?.id else panic("it was just added")
+}
+
+test "staff ask underneath, and a manager replies" {
+  play(() => {
+    (maya, id) = posted()
+    phone = joined("ann").open_tab("/notices/{id}")
+    phone.type("Not sure about something?", "The freezer too?")
+    phone.click("Ask")
+    expect phone.is_visible("Waiting for a reply") and not phone.is_visible("Reply to ann")
+
+    office = maya.open_tab("/notices/{id}")
+    office.click("Reply to ann")
+    office.type("Your reply", "No.")
+    office.click("Send reply")
+    office.click("Edit reply to ann")
+    office.type("Your reply", "Yes.")
+    office.click("Send reply")
+    expect becomes_true(5s, () => phone.texts(css(".thread p")) == ["The freezer too?", "Yes."])
+  })
+}
+
+test "a colleague's comment is held back until you're right, or a manager shares it" {
+  play(() => {
+    ((maya, id), bo) = (posted(), joined("bo"))
+    _ = asks(joined("ann"), id, "Is it the second one?")
+    _ = picks(bo, id, at_closing)
+    phone = bo.open_tab("/notices/{id}")
+    expect phone.count(css(".thread")) == 0 and phone.has_text(css(".held-back"), "1 question from")
+
+    if each(true, false) {
+      _ = picks(bo, id, every_four_hours)
+    } else {
+      maya.open_tab("/notices/{id}").click("Show before they answer")
+    }
+
+    expect becomes_true(5s, () => phone.texts(css(".thread p")) == ["Is it the second one?"])
+  })
+}
+
+test "staff can't reply or share, and can only remove their own comment before its reply" {
+  play(() => {
+    ((maya, id), ann, bo) = (posted(), joined("ann"), joined("bo"))
+    (first, second) = (asks(ann, id, "Why?"), asks(ann, id, "When?"))
+    replying = Server.discussion.reply(id, first, Edit.of(none, some("Because.")))
+    removing = Server.discussion.remove(id, first, Seen.of(none))
+    expect ann.send(replying) fails e and e.kind is :forbidden
+    expect ann.send(Server.discussion.set_shared(first, id, true)) fails e and e.kind is :forbidden
+    expect bo.send(removing) fails e and e.kind is :not_found
+    _ = picks(bo, id, every_four_hours)
+    expect bo.send(removing) fails e and e.kind is :forbidden
+
+    _ = maya.send(replying)
+    expect ann.send(removing) fails e and e.kind is :forbidden
+    ann.send(Server.discussion.remove(id, second, Seen.of(none)))
+    office = maya.open_tab("/notices/{id}")
+    office.click("Remove what ann asked")
+    office.click("Remove it")
+    expect office.is_visible("Nobody has asked anything.")
+  })
+}
+
+test "a manager can't overwrite or remove a reply that they haven't seen" {
+  play(() => {
+    ((maya, id), omar) = (posted(), new_manager("omar"))
+    asked = asks(joined("ann"), id, "The freezer too?")
+    _ = maya.send(Server.discussion.reply(id, asked, Edit.of(none, some("Yes."))))
+    expect omar.send(Server.discussion.reply(id, asked, Edit.of(none, some("No.")))) fails e
+      and e.code == "changed_elsewhere"
+    expect omar.send(Server.discussion.remove(id, asked, Seen.of(none))) fails e
+      and e.code == "changed_elsewhere"
+  })
+}
+
+test "only staff ask, and only while the notice is on the board" {
+  play(() => {
+    (maya, id) = posted()
+    expect asks(maya, id, "Why?") fails e and e.kind is :forbidden
+    maya.send(Server.upkeep.set_archived(id, true))
+    expect asks(joined("ann"), id, "Why?") fails e and e.message.contains("archived")
+  })
+}
