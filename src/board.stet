@@ -1,15 +1,87 @@
 // The lists of notices.
-import server/backend { User }
+import fields
+import time
+import server/backend { Request, User }
+import server/members { Member }
 import ./access
 import ./account
-import ./state { State }
+import ./roles { Manager }
+import ./roster
+import ./saved/notice_rows { Notice }
+import ./state { database, State }
+import ./teams
 
-pub data Card { key id: Text, title: Text, writer: Text }
+// `acknowledged_at` is the reader's own.
+pub data Card {
+  key id: Text,
+  title: Text,
+  excerpt: Text,
+  writer: Text,
+  posted_at: Moment,
+  audience: Text,
+  due: time.Date?,
+  is_unclear: Bool,
+  is_clarified: Bool,
+  acknowledged_at: Moment?,
+}
 
-export query mine(user: User, db: State) -> List<Card> {
-  access.notices(db, user).map(((id, notice)) => Card {
+pub Card is fields.Fields
+
+// `waiting` counts the comments that have no reply.
+pub data Progress { card: Card, acknowledged: Int, outstanding: Int, waiting: Int }
+
+// Someone who is outstanding on several notices counts once in `people_outstanding`.
+pub data Overview { notices: List<Progress>, people_outstanding: Int }
+
+// This is more than a card has room for, so it's the page that adds the "…".
+const excerpt_bytes = 400
+
+// The notices on the user's board, newest first.
+export query mine(user: User, db: State) -> List<Card> { cards(db, user, :board) }
+
+export query archived(user: User, db: State) -> List<Card> { cards(db, user, :archive) }
+
+export query overview(manager: Manager, request: Request) -> Overview {
+  staff = roster.current_staff(database.members())
+  database.read(request, db => summarize(db, manager, staff))
+}
+
+type Place = board | archive
+
+fn cards(db: State, user: User, place: Place) -> List<Card> {
+  access.notices(db, user)
+    .filter(((_, notice)) => notice.is_archived == (place is :archive))
+    .map(((id, notice)) => card_for(db, user, id, notice))
+}
+
+fn card_for(db: State, user: User, id: Str, notice: Notice) -> Card {
+  Card {
     id,
     title: notice.wording.title,
+    excerpt: notice.wording.body.first_bytes(excerpt_bytes),
     writer: account.name_of(db, notice.writer_id),
-  })
+    posted_at: notice.posted_at,
+    audience: teams.audience(db, notice),
+    due: notice.addressing.due,
+    is_unclear: db.is_unclear(id, notice),
+    is_clarified: not notice.clarifications.is_empty(),
+    acknowledged_at: access.own_answer(db, user, id)?.acknowledgement?.at,
+  }
+}
+
+fn summarize(db: State, manager: Manager, staff: [Member]) -> Overview {
+  var notices = List<Progress>(), outstanding_ids = Set<Text>()
+  user = User.of_staff(manager)
+  for card in cards(db, user, :board) {
+    people = roster.for_notice(db, manager, staff, card.id)
+    for entry in people.outstanding { outstanding_ids.add(entry.id) }
+    notices.push(Progress {
+      card,
+      acknowledged: people.acknowledged.size,
+      outstanding: people.outstanding.size,
+      waiting: access.comments(db, user, card.id).count(((_, comment)) => comment.reply is none),
+    })
+  }
+
+  Overview { notices, people_outstanding: outstanding_ids.size }
 }

@@ -1,11 +1,65 @@
-import test_tabs
-import server/scenarios { anonymous }
+import test_tabs { css }
+import server/scenarios { anonymous, wait }
 import ./account { joined }
+import ./cafe { busy_cafe }
+import ./fixtures { due_on, new_manager }
 import ./main { play }
+import ./posting
 
-test "a new board is empty, and a visitor can't read it" with scenarios, test_tabs {
+with scenarios, test_tabs
+
+test "a new board is empty, and a visitor can't read it" {
   play(() => {
     expect joined("ann").open_tab("/").is_visible("Nothing has been posted for you yet.")
+    expect new_manager("maya").open_tab("/").has_text(css(".empty"), "Post a notice")
     expect anonymous().send(Server.board.mine()) fails e and e.kind is :signed_out
+  })
+}
+
+test "staff see what's left to acknowledge, with the soonest due first" {
+  play(() => {
+    tab = busy_cafe().ann.open_tab("/")
+    expect tab.is_visible("You have 2 notices to acknowledge.")
+    expect tab.texts(css(".to-do h3")) == ["Bin day has moved", "Taking an allergy order"]
+    expect tab.texts(css(".to-do .badge")) == ["Was due Mar 2", "Unclear", "Due Mar 5"]
+    expect tab.texts(css(".done h3"))
+      == ["Tips are pooled from Monday", "Knives stay out of the sink"]
+    expect not tab.is_visible("New notice") and not tab.is_visible("People")
+  })
+}
+
+test "a manager sees what needs them, and how far each notice has got" {
+  play(() => {
+    tab = busy_cafe().maya.open_tab("/")
+    expect tab.texts(css(".figures dd")) == ["1", "1", "6"]
+    expect tab.texts(css(".stage-attention .badge")) == ["Unclear", "1 to reply to", "Due Mar 5"]
+    expect tab.texts(css(".stage-waiting h3"))
+      == ["Bin day has moved", "Tips are pooled from Monday"]
+    expect tab.texts(css(".stage-finished h3")) == ["Knives stay out of the sink"]
+    expect tab.texts(css(".progress"))
+      == ["3 of 6", "0 of 6", "2 of 6", "3 of 3"].map(it => "{it} acknowledged")
+    expect tab.attribute(css(".stage-attention .fill"), "style") is some(style)
+      and style.contains("50%")
+  })
+}
+
+test "the archive has the notices that were taken down, and whether you acknowledged them" {
+  play(() => {
+    shop = busy_cafe()
+    (anns, flos) = (shop.ann.open_tab("/archive"), shop.flo.open_tab("/archive"))
+    expect anns.texts(css("tbody a")) == ["Half-term hours"]
+    expect anns.texts(css("tbody td")).last() == "Mar 1, 2027"
+    expect flos.texts(css("tbody td")).last() == "No"
+  })
+}
+
+test "a notice becomes overdue on a screen that's left open past midnight" {
+  play(() => {
+    _ = new_manager("maya").send(Server.posting.post(due_on("Bins", "2027-03-01")))
+    wait(14h + 55m)
+    tab = joined("ann").open_tab("/")
+    expect tab.is_visible("Due today")
+    wait(10m)
+    expect tab.is_visible("Was due Mar 1")
   })
 }

@@ -2,6 +2,7 @@
 // import that file here.
 import calls { CallError }
 import site
+import ./archive_screen
 import ./layout { Layout, Lobby }
 import ./account_screen
 import ./board_screen

@@ -1,13 +1,113 @@
-// The first screen, which lists the notices.
-import ../../src/board
+// The first screen. Staff see what they have to acknowledge, and managers see what needs them.
+import icons { Icon }
+import time
+import ../../src/account
+import ../../src/board { Card, Overview, Progress }
 import ./layout { Shell }
+import ./notice_card { NoticeCard, ProgressBar }
 
 view BoardScreen() at "/" in Shell {
+  live me = await Server.account.me()
   live cards = await Server.board.mine()
 
-  <h1>"Notices"</h1>
-  if @cards.is_empty() { <p class="empty">"Nothing has been posted for you yet."</p> }
-  <ul class="list">
-    for card in @cards { <li><a href="/notices/{card.id}">{card.title}</a></li> }
+  <title>"Notice board"</title>
+  if @me.is_manager { <ManagerBoard/> } else { <StaffBoard cards={@cards}/> }
+}
+
+view StaffBoard(cards: List<Card>) {
+  live to_do = cards.filter(card => card.acknowledged_at is none).sorted_by(urgency)
+
+  <header>
+    <hgroup>
+      <h1>"Notice board"</h1>
+      <p>
+        if cards.is_empty() {
+          "Nothing has been posted for you yet."
+        } else if @to_do.is_empty() {
+          "You've acknowledged everything."
+        } else {
+          "You have {@to_do.size.with_noun("notice", "notices")} to acknowledge."
+        }
+      </p>
+    </hgroup>
+  </header>
+  <Cards heading="To acknowledge" cards={@to_do} class="to-do"/>
+  <Cards
+    heading="Acknowledged"
+    cards={cards.filter(card => card.acknowledged_at is not none)}
+    class="done"
+  />
+}
+
+// Those with a due date come first, and then those that have waited longest.
+fn urgency(card: Card) -> (Bool, time.Date) {
+  (card.due is none, card.due else time.date(card.posted_at))
+}
+
+view Cards(heading: Str, cards: List<Card>, ...ul) {
+  if cards.is_empty() { return }
+  <h2>{heading}</h2>
+  <ul class="pinned" ...>
+    for card in cards {
+      <NoticeCard card={card} is_done={card.acknowledged_at is not none}/>
+    }
+  </ul>
+}
+
+view ManagerBoard() {
+  live overview = Server.board.overview()
+
+  <header>
+    <h1>"Notice board"</h1>
+    <a class="button primary" href="/new"><Icon name={icons.plus}/>"New notice"</a>
+  </header>
+  match @overview {
+    none => <div class="skeleton" style.height="6rem"></div>
+    some(found) if found.notices.is_empty() => <p class="empty">
+      "Post a notice with one question about it. The wrong answers will show you what was unclear."
+    </p>
+    some(found) => {
+      <Figures overview={found}/>
+      for stage in Stage.all {
+        <ProgressCards stage={stage} notices={found.notices.filter(it => stage_of(it) == stage)}/>
+      }
+    }
+  }
+}
+
+table Stage | heading: Str {
+  attention | "Needs you"
+  waiting   | "Waiting for staff"
+  finished  | "Nobody outstanding"
+}
+
+fn stage_of(progress: Progress) -> Stage {
+  if progress.card.is_unclear or progress.waiting > 0 { return :attention }
+  if progress.outstanding > 0 { :waiting } else { :finished }
+}
+
+view Figures(overview: Overview) {
+  <dl class="figures card">
+    <div>
+      <dt>"Unclear notices"</dt><dd>"{overview.notices.count(it => it.card.is_unclear)}"</dd>
+    </div>
+    <div><dt>"Questions to reply to"</dt><dd>"{overview.notices.sum(it => it.waiting)}"</dd></div>
+    <div><dt>"People outstanding"</dt><dd>"{overview.people_outstanding}"</dd></div>
+  </dl>
+}
+
+view ProgressCards(stage: Stage, notices: List<Progress>) {
+  if notices.is_empty() { return }
+  <h2>{stage.heading}</h2>
+  <ul class="pinned stage-{stage.name}">
+    for progress in notices key progress.card.id {
+      <NoticeCard
+        card={progress.card}
+        is_done={progress.outstanding == 0}
+        waiting={progress.waiting}
+      >
+        <ProgressBar progress={progress}/>
+      </NoticeCard>
+    }
   </ul>
 }

@@ -37,6 +37,9 @@ pub view Shell(children: view()) in Layout {
         <a href="/" aria-current={if @section == "notices" { "page" }}>
           <Icon name={icons.pin}/>"Board"
         </a>
+        <a href="/archive" aria-current={if @section == "archive" { "page" }}>
+          <Icon name={icons.archive}/>"Archive"
+        </a>
         if @me.is_manager {
           <a href="/people" aria-current={if @section == "people" { "page" }}>
             <Icon name={icons.users}/>"People"

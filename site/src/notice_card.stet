@@ -1,0 +1,45 @@
+// A notice as it's pinned on the board.
+import icons { Icon }
+import locale
+import ../../src/board { Card, Progress }
+import ./parts { Byline, DueBadge, UnclearBadge }
+
+// A card that `is_done` takes less room, and leaves out its due date.
+pub view NoticeCard(card: Card, is_done: Bool, waiting: Int = 0, children: view()) {
+  <li class="paper">
+    <span class="eyebrow">{card.audience}</span>
+    <h3><a href="/notices/{card.id}">{card.title}</a></h3>
+    <Byline name={card.writer} at={card.posted_at}/>
+    if not is_done { <p class="excerpt muted">{card.excerpt}</p> }
+    <div class="row badges">
+      if card.acknowledged_at is some(at) {
+        <span class="badge success">
+          <Icon name={icons.check}/>{locale.moment_date(at, :month_and_day)}
+        </span>
+      }
+      if card.is_unclear {
+        <UnclearBadge/>
+      } else if card.is_clarified {
+        <span class="badge">"Clarified"</span>
+      }
+      if waiting > 0 { <span class="badge primary">"{waiting} to reply to"</span> }
+      if not is_done { <DueBadge due={card.due}/> }
+    </div>
+    children()
+  </li>
+}
+
+pub view ProgressBar(progress: Progress) {
+  total = progress.acknowledged + progress.outstanding
+
+  <div class="progress">
+    <div class="track">
+      <div class="fill" style.width="{progress.acknowledged * 100 / max(total, 1)}%"></div>
+    </div>
+    if total == 0 {
+      "No staff get this notice yet"
+    } else {
+      "{progress.acknowledged} of {total} acknowledged"
+    }
+  </div>
+}
