@@ -17,7 +17,10 @@
 body { background: var(--wall) }
 main { overflow-wrap: break-word }
 h1 { font-size: 2rem }
-.brand svg { color: var(--primary-text) }
+main form, .alert, .alert p { max-width: none }
+:is(.paper, .card) form > footer { margin-top: 0; padding-top: 0; border: 0 }
+.alert.warning { border: 1px solid color-mix(in srgb, var(--amber) 45%, transparent) }
+.person .avatar { width: 1.75rem; height: 1.75rem; font-size: 0.7rem }
 .byline { color: var(--muted-foreground); font-size: 0.85rem }
 .written { white-space: pre-wrap; overflow-wrap: anywhere }
 .reading { --gap: 1.5rem; width: 100%; max-width: 44rem; margin-inline: auto }
@@ -49,6 +52,8 @@ h1 { font-size: 2rem }
   box-shadow: 0 1px 2px #0000000d, 0 10px 20px -14px #00000059;
   overflow-wrap: anywhere;
 }
+
+.paper :is(h1, h2, h3) { margin: 0.25rem 0 0; font-family: var(--font-heading) }
 
 .paper::before {
   content: "";

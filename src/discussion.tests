@@ -43,7 +43,7 @@ test "a colleague's comment is held back until you're right, or a manager shares
     if each(true, false) {
       _ = picks(bo, id, every_four_hours)
     } else {
-      maya.open_tab("/notices/{id}").click("Show before they answer")
+      maya.open_tab("/notices/{id}").click("Show to all")
     }
 
     expect becomes_true(5s, () => phone.texts(css(".thread p")) == ["Is it the second one?"])

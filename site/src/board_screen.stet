@@ -68,17 +68,19 @@ view ManagerBoard() {
     </p>
     some(found) => {
       <Figures overview={found}/>
-      for stage in Stage.all {
-        <ProgressCards stage={stage} notices={found.notices.filter(it => stage_of(it) == stage)}/>
-      }
+      <div class="stages">
+        for stage in Stage.all {
+          <StageColumn stage={stage} notices={found.notices.filter(it => stage_of(it) == stage)}/>
+        }
+      </div>
     }
   }
 }
 
-table Stage | heading: Str {
-  attention | "Needs you"
-  waiting   | "Waiting for staff"
-  finished  | "Nobody outstanding"
+table Stage | heading: Str         | if_empty: Str {
+  attention | "Needs you"          | "Nothing to clarify or reply to."
+  waiting   | "Waiting for staff"  | "No notices here."
+  finished  | "Nobody outstanding" | "No notices here."
 }
 
 fn stage_of(progress: Progress) -> Stage {
@@ -96,18 +98,20 @@ view Figures(overview: Overview) {
   </dl>
 }
 
-view ProgressCards(stage: Stage, notices: List<Progress>) {
-  if notices.is_empty() { return }
-  <h2>{stage.heading}</h2>
-  <ul class="pinned stage-{stage.name}">
-    for progress in notices key progress.card.id {
-      <NoticeCard
-        card={progress.card}
-        is_done={progress.outstanding == 0}
-        waiting={progress.waiting}
-      >
-        <ProgressBar progress={progress}/>
-      </NoticeCard>
-    }
-  </ul>
+view StageColumn(stage: Stage, notices: List<Progress>) {
+  <div class="stack stage-{stage.name}">
+    <h2>{stage.heading}</h2>
+    if notices.is_empty() { <p class="vacant muted">{stage.if_empty}</p> }
+    <ul class="pinned">
+      for progress in notices key progress.card.id {
+        <NoticeCard
+          card={progress.card}
+          is_done={progress.outstanding == 0}
+          waiting={progress.waiting}
+        >
+          <ProgressBar progress={progress}/>
+        </NoticeCard>
+      }
+    </ul>
+  </div>
 }

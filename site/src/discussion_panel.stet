@@ -14,6 +14,11 @@ pub view DiscussionPanel(notice: ShownNotice, talk: Discussion, is_manager: Bool
     if talk.threads.is_empty() and talk.held_back == 0 {
       <p class="muted">"Nobody has asked anything."</p>
     }
+    if is_manager and not talk.threads.is_empty() {
+      <p class="muted">
+        "These could give the answer away, so colleagues only see one after acknowledging, unless you show it to all."
+      </p>
+    }
     for thread in talk.threads {
       <ThreadView notice_id={notice.id} thread={thread} is_manager={is_manager}/>
     }
@@ -132,6 +137,6 @@ view ShareSwitch(notice_id: Text, thread: Thread) {
       checked={@is_shared}
       on.change={Server.discussion.set_shared(thread.id, notice_id, checked)}
     />
-    "Show before they answer"
+    "Show to all"
   </label>
 }

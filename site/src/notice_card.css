@@ -1,6 +1,6 @@
 li.paper { --sheet-padding: 1.25rem; gap: 0.3rem; margin: 0 }
 li.paper:hover, li.paper:focus-within { border-color: var(--primary) }
-h3 { font-size: 1.3rem; line-height: 1.25 }
+h3 { font-size: 1.4rem; line-height: 1.25 }
 h3 a { color: inherit; text-decoration: none }
 
 /* The title's link covers the whole card. */

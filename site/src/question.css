@@ -20,3 +20,5 @@ label.choice:not(.wrong):hover { border-color: var(--primary); cursor: pointer }
 .choice.wrong { background: var(--muted); color: var(--muted-foreground); opacity: 1 }
 .choice.wrong .choice-text { text-decoration: line-through }
 .choice.right { border-color: var(--right); background: var(--right-wash); color: var(--right); font-weight: 600 }
+.choice input { margin: 0 }
+p.choice { max-width: none }
