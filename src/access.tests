@@ -23,8 +23,8 @@ test "only managers can tell what a member's email address is" with scenarios {
     _ = worlds.secretly_either(
       owner: admin,
       outsiders: [bo, anonymous()],
-      () => admin.post_call(Server.people.invite("Ann", "ann@example.com", :staff)),
-      () => admin.post_call(Server.people.invite("Ann", "amy@example.com", :staff)),
+      () => admin.post_call(Server.people.invite("Ann", "ann@example.com", :staff, none)),
+      () => admin.post_call(Server.people.invite("Ann", "amy@example.com", :staff, none)),
     )
   })
 }

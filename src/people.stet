@@ -4,6 +4,7 @@
 //
 // Nothing here sets a password or an address, since whoever can do that can sign in as anyone, and
 // read what's private to them. People choose their own passwords, by a link that's mailed to them.
+import fields
 import server/backend { After, Tx }
 import server/members
 import server/password_reset
@@ -11,6 +12,7 @@ import ./account { UserName }
 import ./account_mail
 import ./roles { Manager, Role }
 import ./state { database, State }
+import ./teams
 
 // If the role went to whoever joined first, a stranger could take over a new server. If no admin
 // can sign in, a new ADMIN_EMAIL adds another, who can then disable the old ones.
@@ -26,20 +28,27 @@ pub fn add_first_admin() {
 
 pub data Person {
   key id: Text,
-  name: Text,
+  name: UserName,
   email: Text,
   role: Role,
+  team_id: Text?,
+  team: Text,
   is_invited: Bool,
   is_disabled: Bool,
   may_change: Bool,
 }
 
+pub Person is fields.Fields
+
 export query list(manager: Manager) -> List<Person> {
+  db = database.state()
   database.members().list().items.map(member => Person {
     id: member.id,
-    name: account.name_of(database.state(), member.id),
+    name: account.name_of(db, member.id),
     email: member.name,
     role: roles.with_rank(member.role),
+    team_id: db.team_of.get(member.id),
+    team: db.team_name_of(member.id) else "",
     is_invited: member.invited,
     is_disabled: member.disabled,
     may_change: member.role < manager.role
@@ -57,12 +66,13 @@ export mutation invite(
   name: UserName,
   email: Text,
   role: Role,
+  team_id: Text?,
 ) -> After<Invitation, ()> {
   account_mail.check_can_send()
-  After(Invitation { name, email, role })
+  After(Invitation { name, email, role, team_id })
 }
 
-data Invitation { name: UserName, email: Text, role: Role }
+data Invitation { name: UserName, email: Text, role: Role, team_id: Text? }
 
 Invitation is backend.Change {
   fn save(self, manager: Manager, edit db: State, edit tx: Tx) {
@@ -70,6 +80,7 @@ Invitation is backend.Change {
     member = password_reset.invite(edit tx, @email, members.as_staff(manager), database)
     members.set_role(edit tx, member.id, @role.rank(), members.as_staff(manager), database)
     db.names.put(member.id, @name)
+    teams.place(edit db, member.id, @team_id)
   }
 }
 
@@ -77,6 +88,7 @@ Invitation is backend.Change {
 export mutation withdraw(manager: Manager, edit db: State, edit tx: Tx, id: Text) {
   members.withdraw_invitation(edit tx, id, members.as_staff(manager), database)
   db.names.remove(id)
+  db.team_of.remove(id)
 }
 
 export mutation set_role(manager: Manager, edit _db: State, edit tx: Tx, id: Text, role: Role) {

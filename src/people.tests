@@ -1,4 +1,4 @@
-import test_tabs { open_tab }
+import test_tabs { css, open_tab }
 import server/scenarios { TestClient, anonymous, checkpoint }
 import ./account { address_of, mailed_code, signed_in }
 import ./main { play }
@@ -9,7 +9,7 @@ import ./roles { Role }
 // Returns someone whom the admin has invited, and their account's id.
 pub fn invited(name: Str, role: Role = :staff) -> (TestClient, Text) {
   (admin, since) = (signed_in("admin"), checkpoint())
-  admin.send(Server.people.invite(name, address_of(name), role))
+  admin.send(Server.people.invite(name, address_of(name), role, none))
   anonymous().send(Server.reset.set_password(mailed_code(name, since), "a-password"))
   (signed_in(name), id_of(admin, name))
 }
@@ -24,6 +24,7 @@ test "an admin invites someone as a manager, demotes them, and disables them"
   play(() => {
     (office, since) = (signed_in("admin").open_tab("/account"), checkpoint())
     office.click("People")
+    office.click("Invite someone")
     office.type("Their name", "ann")
     office.type("Their email", "ann@example.com")
     office.type("Their role", "manager")
@@ -32,9 +33,9 @@ test "an admin invites someone as a manager, demotes them, and disables them"
 
     ann = signed_in("ann")
     expect ann.send(Server.people.list()).size == 2
-    office.click("Make ann@example.com staff")
+    for step in ["Manage ann", "Make staff", "Change role"] { office.click(step) }
     expect ann.send(Server.people.list()) fails e and e.kind is :forbidden
-    office.click("Disable ann@example.com")
+    for step in ["Manage ann", "Disable"] { office.click(step) }
     expect ann.send(Server.people.list()) fails e and e.kind is :signed_out
   })
 }
@@ -42,7 +43,7 @@ test "an admin invites someone as a manager, demotes them, and disables them"
 test "managers can't give a role, or change their equals or an admin" with scenarios {
   play(() => {
     ((ann, _), _) = (invited("ann", :manager), invited("bo", :manager))
-    inviting = Server.people.invite("cy", "cy@example.com", :manager)
+    inviting = Server.people.invite("cy", "cy@example.com", :manager, none)
     expect ann.send(inviting) fails e and e.kind is :forbidden
     for person in ann.send(Server.people.list()) {
       expect ann.send(Server.people.set_disabled(person.id, true)) fails e and e.kind is :forbidden
@@ -56,5 +57,25 @@ test "an admin can disable another, even the first, but not themselves" with sce
     ann.send(Server.people.set_disabled(id_of(ann, "admin"), true))
     expect first.send(Server.people.list()) fails e and e.kind is :signed_out
     expect ann.send(Server.people.set_disabled(ann_id, true)) fails e and e.kind is :forbidden
+  })
+}
+
+test "a manager makes a team, invites someone into it, and undoes it all"
+    with scenarios, test_tabs {
+  play(() => {
+    office = invited("maya", :manager).0.open_tab("/people")
+    office.type("New team", "Kichen")
+    for step in ["Add team", "Rename Kichen"] { office.click(step) }
+    office.type("Team name", "Kitchen")
+    for step in ["Save", "Invite someone"] { office.click(step) }
+    office.type("Their name", "ann")
+    office.type("Their email", "ann@example.com")
+    office.type("Their team", "Kitchen")
+    for step in ["Invite", "Manage ann", "Invite again"] { office.click(step) }
+    expect office.is_visible("Invited") and office.texts(css(".teams small")) == ["1 person"]
+
+    office.type("ann's team", "No team")
+    for step in ["Remove Kitchen", "Manage ann", "Withdraw invitation"] { office.click(step) }
+    expect office.count(css(".teams li")) == 0 and not office.has_text(css("table"), "ann@")
   })
 }

@@ -2,10 +2,10 @@
 import calls
 import server/backend
 
-pub table Role | title: Str {
-  staff        | "Staff"
-  manager      | "Manager"
-  admin        | "Admin"
+pub table Role | title: Str | summary: Str {
+  staff        | "Staff"    | "Staff read notices, and answer their questions."
+  manager      | "Manager"  | "Managers post notices, and can see every right choice."
+  admin        | "Admin"    | "Admins are managers who can demote or disable anyone, including you."
 }
 
 // An export that takes this in place of `User` refuses anyone below a manager. The library's name

@@ -1,76 +1,119 @@
-// The staff's list of accounts. For anyone else the query is refused, and they get the error page.
+// The managers' list of accounts. For staff the query is refused, and they get the error page.
+import avatar { Avatar }
+import icons { Icon }
+import extra/data_table
+import widgets/dialog
+import widgets/menus
+import widgets/toasts
 import ../../src/account
 import ../../src/people { Person }
 import ../../src/roles { Role }
-import ./layout { Field, Shell }
+import ../../src/teams { Team }
+import ./invite_dialog { InviteDialog, TeamOptions }
+import ./layout { Shell }
+import ./teams_panel { TeamsPanel }
 
 view PeopleScreen() at "/people" in Shell {
   live everyone = await Server.people.list()
+  live all_teams = await Server.teams.list()
   live me = await Server.account.me()
+  var is_inviting = false
 
   <title>"People"</title>
-  <h1>"People"</h1>
-  <ul class="list">
-    for person in @everyone { <PersonRow person={person} is_admin={@me.is_admin}/> }
-  </ul>
-  <h2>"Invite someone"</h2>
-  <form
-    class="card"
-    on.submit={
-      await Server.people.invite(form)
-      form.reset()
-    }
-  >
-    <Field label="Their name" name="name" required autocomplete="off"/>
-    <Field label="Their email" name="email" type="email" required autocomplete="off"/>
-    <label>
-      "Their role"
-      <select name="role">
-        for role in Role.all.filter(it => @me.is_admin or it is :staff) key role {
-          <option value={role}>{role.name}</option>
-        }
-      </select>
-    </label>
-    if @me.is_admin {
-      <p class="muted">"An admin can demote or disable any other admin, including you."</p>
-    }
-    <button class="primary">"Invite"</button>
-  </form>
+  <header>
+    <h1>"People"</h1>
+    <button class="primary" on.click={@is_inviting = true}>
+      <Icon name={icons.user_plus}/>"Invite someone"
+    </button>
+  </header>
+  <PeopleTable everyone={@everyone} all_teams={@all_teams} is_admin={@me.is_admin}/>
+  <TeamsPanel all_teams={@all_teams} everyone={@everyone}/>
+  if @is_inviting {
+    <InviteDialog all_teams={@all_teams} is_admin={@me.is_admin} on.close={@is_inviting = false}/>
+  }
 }
 
-view PersonRow(person: Person, is_admin: Bool) {
-  <li tabindex="-1">
-    <div>
-      "{person.name} ({person.email})"
-      <small>
-        {person.role.name}
-        if person.is_invited { ", invited" }
-      </small>
-    </div>
-    if person.may_change {
-      for role in Role.all.filter(it => is_admin and it != person.role) key role {
-        <button
-          aria-label="Make {person.email} {role.name}"
-          on.click={await Server.people.set_role(person.id, role)}
-        >
-          "Make {role.name}"
-        </button>
+view PeopleTable(everyone: List<Person>, all_teams: List<Team>, is_admin: Bool) {
+  live columns = [
+    data_table.column("name", "Name"),
+    data_table.column("email", "Email"),
+    data_table.column("role", "Role"),
+    data_table.column("team", "Team"),
+    data_table.actions_column("Actions"),
+  ]
+  live table = data_table.table(everyone, person => person.id, @columns, default_sort: "name")
+
+  <div class="card stack">
+    <data_table.Search table={@table}/>
+    <data_table.Table table={@table} label="People">
+      view cell(person, field) {
+        match field {
+          "name" => <NameCell person={person}/>
+          "email" => "{person.email}"
+          "role" => "{person.role.title}"
+          "team" => <TeamSelect person={person} all_teams={all_teams}/>
+          else => if person.may_change { <PersonMenu person={person} is_admin={is_admin}/> }
+        }
       }
-      verb = if person.is_disabled { "Enable" } else { "Disable" }
-      <button
-        aria-label="{verb} {person.email}"
-        on.click={await Server.people.set_disabled(person.id, not person.is_disabled)}
-      >
-        {verb}
-      </button>
-      if person.is_invited {
-        <button
-          aria-label="Delete {person.email}"
-          on.click={await Server.people.withdraw(person.id)}
-        >
-          "Delete"
-        </button>
-      }
+    </data_table.Table>
+    <data_table.Footer table={@table}/>
+  </div>
+}
+
+view NameCell(person: Person) {
+  <span class="person">
+    <Avatar name={person.name}/>
+    {person.name}
+    if person.is_disabled {
+      <span class="badge danger">"Disabled"</span>
+    } else if person.is_invited {
+      <span class="badge">"Invited"</span>
     }
-  </li>
+  </span>
+}
+
+view TeamSelect(person: Person, all_teams: List<Team>) {
+  live saving = Server.teams.assign.pending_for(person.id)
+  live team_id = if @saving is some(call) { call.team_id } else { person.team_id }
+
+  <select
+    aria-label="{person.name}'s team"
+    value={@team_id}
+    on.change={Server.teams.assign(person.id, value)}
+  >
+    <TeamOptions all_teams={all_teams}/>
+  </select>
+}
+
+view PersonMenu(person: Person, is_admin: Bool) {
+  fn give_role(role: Role) {
+    if await dialog.confirm(
+      "Change {person.name}'s role to {role.name}?",
+      detail: role.summary,
+      accept: "Change role",
+    ) {
+      await Server.people.set_role(person.id, role)
+    }
+  }
+
+  fn invite_again() {
+    await Server.people.invite(person.name, person.email, person.role, person.team_id)
+    toasts.show("A new link is on its way to {person.email}.")
+  }
+
+  <menus.Menu class="ghost icon small" aria-label="Manage {person.name}">
+    view label() { <Icon name={icons.ellipsis}/> }
+    for role in Role.all if is_admin and role != person.role {
+      <menus.MenuItem on.click={await give_role(role)}>"Make {role.name}"</menus.MenuItem>
+    }
+    if person.is_invited {
+      <menus.MenuItem on.click={await invite_again()}>"Invite again"</menus.MenuItem>
+      <menus.MenuItem on.click={Server.people.withdraw(person.id)}>
+        "Withdraw invitation"
+      </menus.MenuItem>
+    }
+    <menus.MenuItem on.click={Server.people.set_disabled(person.id, not person.is_disabled)}>
+      if person.is_disabled { "Enable" } else { "Disable" }
+    </menus.MenuItem>
+  </menus.Menu>
 }
