@@ -38,3 +38,4 @@
 - An archived notice can be read, but not answered, clarified or asked about until it's put back. Archiving doesn't reveal the right choice.
 - What a colleague has asked could give the answer away, so you only see it once you've acknowledged, unless a manager has chosen to show it sooner. You always see your own, and its reply.
 - Each thing that's asked gets one reply, which any manager can correct. Its asker can remove it until then, and a manager can at any time.
+- A clarification doesn't undo anyone's acknowledgement. Those who had acknowledged see it flagged on their board until they open the notice, and so does someone who gets a reply.

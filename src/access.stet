@@ -128,6 +128,10 @@ pub fn comments(db: State, user: User, id: Str) -> List<(Text, Comment)> {
     .map(((key, found)) => (copy key.1, copy found))
 }
 
+pub fn own_comments(db: State, user: User, id: Str) -> List<Comment> {
+  db.comments.all().under(id).values().filter(found => found.asker_id == user.id)
+}
+
 pub fn comment(db: State, user: User, id: Str, comment_id: Str) -> Comment {
   comments(db, user, id).first_where(row => row.0 == comment_id)?.1
     else fail calls.not_found("That question has been removed.")

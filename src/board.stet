@@ -5,6 +5,7 @@ import server/backend { Request, User }
 import server/members { Member }
 import ./access
 import ./account
+import ./news
 import ./roles { Manager }
 import ./roster
 import ./saved/notice_rows { Notice }
@@ -23,6 +24,7 @@ pub data Card {
   is_unclear: Bool,
   is_clarified: Bool,
   acknowledged_at: Moment?,
+  unread: news.Kind?,
 }
 
 pub Card is fields.Fields
@@ -66,6 +68,7 @@ fn card_for(db: State, user: User, id: Str, notice: Notice) -> Card {
     is_unclear: db.is_unclear(id, notice),
     is_clarified: not notice.clarifications.is_empty(),
     acknowledged_at: access.own_answer(db, user, id)?.acknowledgement?.at,
+    unread: news.unread(db, user, id, notice)?.kind,
   }
 }
 

@@ -61,6 +61,7 @@ export mutation delete(manager: Manager, edit db: State, id: Text, seen: Seen<Wo
   db.notices.remove(id)
   db.right_choices.remove(id)
   for key in db.comments.all().under(id).keys() { db.comments.remove(key) }
+  for key in db.read_through.all().under(id).keys() { db.read_through.remove(key) }
 }
 
 fn check_untried(db: State, id: Str) {

@@ -3,6 +3,7 @@ import time
 import server/backend { User }
 import ./access
 import ./account
+import ./news { News }
 import ./saved/answer_rows { Acknowledgement }
 import ./saved/notice_rows { Message, Version }
 import ./state { State }
@@ -29,6 +30,7 @@ pub data ShownNotice {
   may_delete: Bool,
   wrong_choices: List<Int>,
   acknowledgement: Acknowledgement?,
+  unread: News?,
 }
 
 export query open(user: User, db: State, id: Text) -> ShownNotice {
@@ -50,5 +52,6 @@ export query open(user: User, db: State, id: Text) -> ShownNotice {
     may_delete: access.may_rewrite(user, notice) and not db.has_been_tried(id),
     wrong_choices: answer?.wrong_choices else [],
     acknowledgement: answer?.acknowledgement,
+    unread: news.unread(db, user, id, notice),
   }
 }

@@ -32,6 +32,8 @@ pub type State {
   pub tallies: store.Table<(Text, Int), Tally> = store.Table(),
   // By the notice's id, and then the comment's.
   pub comments: store.Table<(Text, Text), Comment> = store.Table(),
+  // The time of the last news that someone has read, by the notice's id and then theirs.
+  pub read_through: store.Table<(Text, Text), Moment> = store.Table(),
 }
 
 pub State is store.Tables
@@ -75,6 +77,7 @@ pub State is saved_state.Stored {
       answers: _,
       tallies: _,
       comments: _,
+      read_through: _,
     } = after
 
     only_own_name = names.all_changes(before.names, (member_id, _, _) => member_id == tx.user_id)

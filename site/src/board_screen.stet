@@ -16,6 +16,7 @@ view BoardScreen() at "/" in Shell {
 
 view StaffBoard(cards: List<Card>) {
   live to_do = cards.filter(card => card.acknowledged_at is none).sorted_by(urgency)
+  live done = cards.filter(card => card.acknowledged_at is not none)
 
   <header>
     <hgroup>
@@ -33,10 +34,11 @@ view StaffBoard(cards: List<Card>) {
   </header>
   <Cards heading="To acknowledge" cards={@to_do} class="to-do"/>
   <Cards
-    heading="Acknowledged"
-    cards={cards.filter(card => card.acknowledged_at is not none)}
-    class="done"
+    heading="New since you acknowledged"
+    cards={@done.filter(card => card.unread is not none)}
+    class="updated"
   />
+  <Cards heading="Acknowledged" cards={@done.filter(card => card.unread is none)} class="done"/>
 }
 
 // Those with a due date come first, and then those that have waited longest.

@@ -19,9 +19,10 @@ pub view NoticeCard(card: Card, is_done: Bool, waiting: Int = 0, children: view(
       }
       if card.is_unclear {
         <UnclearBadge/>
-      } else if card.is_clarified {
+      } else if card.is_clarified and card.unread is none {
         <span class="badge">"Clarified"</span>
       }
+      if card.unread is some(kind) { <span class="badge primary">"New {kind.name}"</span> }
       if waiting > 0 { <span class="badge primary">"{waiting} to reply to"</span> }
       if not is_done { <DueBadge due={card.due}/> }
     </div>

@@ -2,6 +2,7 @@
 import icons { Icon }
 import ../../src/account
 import ../../src/discussion { Discussion }
+import ../../src/news
 import ../../src/reading { ShownNotice, SignedText }
 import ../../src/results
 import ../../src/roster
@@ -27,6 +28,12 @@ view NoticeScreen(id: Text) at "/notices/{id}" in Shell {
 }
 
 view StaffView(notice: ShownNotice, talk: Discussion) {
+  task mark_news_read {
+    restart on notice.unread
+
+    if notice.unread is some(latest) { Server.news.mark_read(notice.id, latest.at) }
+  }
+
   <div class="reading stack">
     if notice.is_unclear and not notice.is_archived {
       <p class="alert warning">

@@ -67,4 +67,5 @@ view Acknowledged(notice: ShownNotice, acknowledgement: Acknowledgement) {
   <p role="status">
     "That's right. You acknowledged this on {locale.date_time(acknowledgement.at)}."
   </p>
+  <div><a class="button" href="/"><Icon name={icons.arrow_left}/>"Back to the board"</a></div>
 }

@@ -1,0 +1,40 @@
+import calls { Edit }
+import test_tabs { css }
+import server/scenarios { becomes_true, wait }
+import ./account { joined }
+import ./board
+import ./discussion { asks }
+import ./fixtures { clarifying, every_four_hours, picks, posted }
+import ./main { play }
+
+with scenarios, test_tabs
+
+test "a clarification is news to those who had acknowledged, until they open it" {
+  play(() => {
+    ((maya, id), ann, bo) = (posted(), joined("ann"), joined("bo"))
+    _ = picks(ann, id, every_four_hours)
+    wait(1m)
+    maya.send(clarifying(maya, id))
+    _ = picks(bo, id, every_four_hours)
+    expect not bo.open_tab("/").is_visible("New clarification")
+
+    tab = ann.open_tab("/")
+    expect tab.has_text(css(".updated"), "New clarification")
+    tab.click("Fridge checks")
+    tab.click("Board")
+    expect tab.texts(css(".done h3")) == ["Fridge checks"]
+      and not tab.is_visible("New clarification")
+  })
+}
+
+test "a reply is news to its asker alone, even if an earlier screen is marked as read" {
+  play(() => {
+    ((maya, id), ann, bo) = (posted(), joined("ann"), joined("bo"))
+    asked = asks(ann, id, "The freezer too?")
+    wait(1m)
+    _ = maya.send(Server.discussion.reply(id, asked, Edit.of(none, some("Yes."))))
+    ann.send(Server.news.mark_read(id, ann.send(Server.board.mine())[0].posted_at))
+    expect ann.open_tab("/").is_visible("New reply")
+    expect not bo.open_tab("/").is_visible("New reply")
+  })
+}
