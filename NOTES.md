@@ -39,3 +39,4 @@
 - What a colleague has asked could give the answer away, so you only see it once you've acknowledged, unless a manager has chosen to show it sooner. You always see your own, and its reply.
 - Each thing that's asked gets one reply, which any manager can correct. Its asker can remove it until then, and a manager can at any time.
 - A clarification doesn't undo anyone's acknowledgement. Those who had acknowledged see it flagged on their board until they open the notice, and so does someone who gets a reply.
+- Posting sends no email. A manager can email a notice's outstanding people, once an hour at most.

@@ -46,8 +46,8 @@ fn set_up_users(name: Str) -> Customer {
     people: [user],
     staff: [copy admin, copy clerk],  // They may see every user's data.
     staff_only: [
-      "/_calls/people/*", "/_calls/board/overview", "/_calls/posting/*", "/_calls/results/*",
-      "/_calls/roster/*", "/_calls/teams/*", "/_calls/upkeep/*",
+      "/_calls/people/*", "/_calls/board/overview", "/_calls/posting/*", "/_calls/reminders/*",
+      "/_calls/results/*", "/_calls/roster/*", "/_calls/teams/*", "/_calls/upkeep/*",
     ],
     refused: [(signed_out, "/_calls/account/me"), (clerk, only_for_admins)],
     leavers: [(leaver, admin.new_call(Server.people.set_disabled(leaver_id, true)))],

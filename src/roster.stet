@@ -11,7 +11,11 @@ pub data Entry { key id: Text, name: Text, team: Text, is_invited: Bool, acknowl
 
 pub Entry is fields.Fields
 
-pub data Roster { outstanding: List<Entry> = [], acknowledged: List<Entry> = [] }
+pub data Roster {
+  outstanding: List<Entry> = [],
+  acknowledged: List<Entry> = [],
+  reminded_at: Moment?,
+}
 
 export query of(manager: Manager, request: Request, id: Text) -> Roster {
   staff = current_staff(database.members())
@@ -27,7 +31,7 @@ pub fn current_staff(accounts: Members) -> List<Member> {
 pub fn for_notice(db: State, manager: Manager, staff: [Member], id: Str) -> Roster {
   notice = access.managed_notice(db, manager, id)
   times = access.acknowledgements(db, manager, id)
-  var roster = Roster {}
+  var roster = Roster { reminded_at: notice.reminded_at }
   for person_id, at in times {
     roster.acknowledged.push(Entry { ..entry(db, person_id), acknowledged_at: at })
   }

@@ -10,6 +10,7 @@ import ./news
 import ./people
 import ./posting
 import ./reading
+import ./reminders
 import ./reset
 import ./results
 import ./roster
@@ -34,13 +35,14 @@ pub fn add(edit router: backend.Router) {
   people.add_routes(edit router)
   posting.add_routes(edit router)
   reading.add_routes(edit router)
+  reminders.add_routes(edit router)
   reset.add_routes(edit router)
   results.add_routes(edit router)
   roster.add_routes(edit router)
   teams.add_routes(edit router)
   upkeep.add_routes(edit router)
   backend.add_sign_out(edit router, database)
-  router.background(() => account_mail.send_codes(database))
+  router.background(() => reminders.deliver())
   router.background(() => account_mail.send_links(database))
 }
 

@@ -74,7 +74,7 @@ view ManagerView(notice: ShownNotice, talk: Discussion) {
       if @found is some(found) {
         <ResultsPanel prompt={notice.version.wording.prompt} found={found}/>
       }
-      if @people is some(people) { <RosterPanel people={people}/> }
+      if @people is some(people) { <RosterPanel notice={notice} people={people}/> }
     </div>
   </div>
 }

@@ -1,8 +1,13 @@
 // Who is still outstanding, and who has acknowledged.
 import avatar { Avatar }
+import icons { Icon }
 import locale
 import extra/data_table
+import widgets/relative_time { RelativeTime }
 import widgets/tabs
+import widgets/toasts
+import ../../src/reading { ShownNotice }
+import ../../src/reminders
 import ../../src/roster { Entry, Roster }
 
 type Group = outstanding | acknowledged
@@ -10,7 +15,7 @@ type Group = outstanding | acknowledged
 // A list that's longer than this gets a search box and pages.
 const short_list = 10
 
-pub view RosterPanel(people: Roster) {
+pub view RosterPanel(notice: ShownNotice, people: Roster) {
   var group = Group.outstanding
 
   <section class="card stack roster">
@@ -42,7 +47,26 @@ pub view RosterPanel(people: Roster) {
         />
       }
     </tabs.Panel>
+    if @group is :outstanding and not people.outstanding.is_empty() and not notice.is_archived {
+      <Remind notice_id={notice.id} reminded_at={people.reminded_at}/>
+    }
   </section>
+}
+
+view Remind(notice_id: Text, reminded_at: Moment?) {
+  <div class="row">
+    <button
+      on.click={
+        count = await Server.reminders.send(notice_id)
+        toasts.show("Emailing {count.with_noun("person", "people")}.", kind: :success)
+      }
+    >
+      <Icon name={icons.mail}/>"Email a reminder"
+    </button>
+    if reminded_at is some(at) {
+      <span class="byline">"Last sent " <RelativeTime at={at} is_past={true}/></span>
+    }
+  </div>
 }
 
 view People(entries: List<Entry>, has_times: Bool, empty: Str) {

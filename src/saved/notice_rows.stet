@@ -30,6 +30,7 @@ pub data Notice {
   writer_id: Text,
   posted_at: Moment,
   clarifications: List<Clarification> = [],
+  reminded_at: Moment? = none,
   is_archived: Bool = false,
 }
 

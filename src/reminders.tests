@@ -1,0 +1,36 @@
+import test_tabs
+import server/scenarios { checkpoint, last_as_reply, wait }
+import ./account { joined }
+import ./fixtures { at_closing, every_four_hours, first_attempts, posted }
+import ./main { play }
+
+with scenarios, test_tabs
+
+test "a reminder goes to those who are outstanding, and to nobody else" {
+  play(() => {
+    ((maya, id), _) = (posted(), joined("cy"))
+    first_attempts(id, ["ann"], every_four_hours)
+    first_attempts(id, ["bo"], at_closing)
+    (tab, since) = (maya.open_tab("/notices/{id}"), checkpoint())
+    tab.click("Email a reminder")
+    expect tab.is_visible("Emailing 2 people.")
+    wait(20s)
+    expect ["maya", "ann", "bo", "cy"].map(
+      name => Int(since.outgoing_calls("MAIL {name}@example.com").size)
+    ) == [0, 0, 1, 1]
+    expect last_as_reply(since.outgoing_calls("MAIL bo@example.com"))
+      .contains("https://app.example/notices/{id}")
+  })
+}
+
+test "only a manager sends reminders, and no more than once an hour" {
+  play(() => {
+    ((maya, id), ann) = (posted(), joined("ann"))
+    expect ann.send(Server.reminders.send(id)) fails e and e.kind is :forbidden
+    expect maya.send(Server.reminders.send(id)) == 1
+    wait(59m)
+    expect maya.send(Server.reminders.send(id)) fails e and e.message.contains("an hour ago")
+    wait(2m)
+    expect maya.send(Server.reminders.send(id)) == 1
+  })
+}
