@@ -115,17 +115,23 @@ pub fn acknowledgements(db: State, _manager: Manager, id: Str) -> Map<Text, Mome
 
 // ## Comments
 
-// The comments on a notice that `user` may read, with their ids, oldest first. A colleague's might
-// give the right choice away, so it's held back until the reader has found that, unless a manager
-// has shared it.
+// The comments on a notice that `user` may read, with their ids, oldest first.
 pub fn comments(db: State, user: User, id: Str) -> List<(Text, Comment)> {
   _ = notice(db, user, id)
-  sees_all = roles.is_manager(user.role) or own_answer(db, user, id)?.acknowledgement is not none
   db.comments.all()
     .under(id)
     .to_list()
-    .filter(((_, found)) => sees_all or found.is_shared or found.asker_id == user.id)
+    .filter(((_, found)) => may_read(db, user, id, found))
     .map(((key, found)) => (copy key.1, copy found))
+}
+
+// A colleague's comment might give the right choice away, so it's held back until the reader has
+// found that, unless a manager has shared it.
+fn may_read(db: State, user: User, id: Str, found: Comment) -> Bool {
+  roles.is_manager(user.role)
+    or found.is_shared
+    or found.asker_id == user.id
+    or own_answer(db, user, id)?.acknowledgement is not none
 }
 
 pub fn own_comments(db: State, user: User, id: Str) -> List<Comment> {
@@ -133,8 +139,12 @@ pub fn own_comments(db: State, user: User, id: Str) -> List<Comment> {
 }
 
 pub fn comment(db: State, user: User, id: Str, comment_id: Str) -> Comment {
-  comments(db, user, id).first_where(row => row.0 == comment_id)?.1
-    else fail calls.not_found("That question has been removed.")
+  _ = notice(db, user, id)
+  if db.comments.get((id, comment_id)) is some(found) and may_read(db, user, id, found) {
+    return found
+  }
+
+  fail calls.not_found("That question has been removed.")
 }
 
 pub fn may_remove(user: User, found: Comment) -> Bool {

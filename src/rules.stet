@@ -80,7 +80,7 @@ pub fn counted_in_current_round(before: State, after: State) -> Bool {
 pub fn unclear_at_a_third(before: State, after: State) -> Bool {
   after.tallies.all_changes(before.tallies, (_, old_tally, new_tally) => {
     tally = new_tally else return false
-    is_a_third = i128(tally.wrong) * 3 >= i128(tally.first_attempts)
+    is_a_third = tally.wrong > 0 and tally.wrong * 3 >= tally.first_attempts
     tally.is_unclear == (is_a_third or old_tally?.is_unclear == true)
   })
 }

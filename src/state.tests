@@ -1,17 +1,156 @@
-// These tests break each rule in `State.rules` on purpose. The mutations never do, so nothing else
-// would notice if a rule were weakened or removed. The same works for a rule that you add.
+// These tests break each rule on purpose. The mutations never do, so nothing else would notice if a
+// rule were weakened or removed.
+import ./fixtures { at_closing, at_opening, every_four_hours, fridge_notice }
+import ./saved/answer_rows { Acknowledgement, FirstAttempt }
+import ./saved/comment_rows { Reply }
+import ./saved/notice_rows { Clarification }
 
-// Returns whether the rules let `user_id` make this edit, starting from an empty State.
-fn is_allowed(user_id: Str, role: Int = 0, make_edit: fn(edit State)) -> Bool {
-  before = State {}
-  var after = copy before, tx = saved_state.fake_tx(user_id, Moment.epoch(), role)
+// Maya has posted two notices. Ann got "tried" right, Bo got it wrong, and Maya then clarified it.
+fn sample() -> State {
+  var db = State {}
+  for id in ["fresh", "tried"] {
+    details = fridge_notice()
+    db.notices.put(id, Notice {
+      wording: details.wording,
+      addressing: details.addressing,
+      writer_id: "maya",
+      posted_at: Moment.epoch(),
+    })
+
+    db.right_choices.put(id, Private("maya", every_four_hours))
+  }
+
+  put_answer(edit db, "ann", attempt(0, every_four_hours), acknowledged: every_four_hours)
+  put_answer(edit db, "bo", attempt(0, at_closing))
+  db.tallies.put(("tried", 0), Tally { first_attempts: 2, wrong: 1, is_unclear: true })
+  added = Clarification { text: "All day.", writer_id: "maya", at: Moment.epoch() }
+  _ = db.notices.update("tried", notice => notice.clarifications.push(added))
+  db
+}
+
+fn attempt(round: Int, choice: Int) -> FirstAttempt {
+  FirstAttempt { notice_id: "tried", round, choice, is_wrong: choice != every_four_hours }
+}
+
+fn put_answer(edit db: State, id: Str, first: FirstAttempt, acknowledged: Int? = none) {
+  acknowledgement = acknowledged.map(choice => Acknowledgement { choice, at: Moment.epoch() })
+  db.answers.put(("tried", id), Private(id, Answer { first, acknowledgement }))
+}
+
+// Returns the name of the first rule that this edit breaks. Only Maya is a manager.
+fn broken_by(user_id: Str, make_edit: fn(edit State)) -> Text? {
+  (before, role) = (sample(), if user_id == "maya" { Role.manager } else { Role.staff })
+  var after = copy before, tx = saved_state.fake_tx(user_id, Moment.epoch(), role.rank())
   make_edit(edit after)
   saved_state.run_rules(before, after, edit tx)
-  tx.broken_rule is none  // It's an Error, whose text() is the rule's message, or else its name.
+  tx.broken_rule.map(broken => "{broken.text()}")
+}
+
+fn broken_by_notice(user_id: Str, id: Str, change: fn(edit Notice)) -> Text? {
+  broken_by(user_id, db => { _ = db.notices.update(id, change) })
 }
 
 test "only a manager can set someone else's name" {
-  expect is_allowed("ann", current => current.names.put("ann", "Ann"))
-  expect not is_allowed("bo", current => current.names.put("ann", "Ann"))
-  expect is_allowed("bo", Role.manager.rank(), current => current.names.put("ann", "Ann"))
+  expect broken_by(each("ann", "maya"), db => db.names.put("ann", "Ann")) is none
+  expect broken_by("bo", db => db.names.put("ann", "Ann")) is not none
+}
+
+test "only a manager can change notices or teams" {
+  rule = "only a manager can change notices or teams"
+  expect broken_by_notice("maya", "tried", notice => { notice.is_archived = true }) is none
+  expect broken_by_notice("ann", "tried", notice => { notice.is_archived = true }) == rule
+  expect broken_by("ann", db => db.right_choices.put("fresh", Private("maya", at_closing))) == rule
+  expect broken_by("ann", db => db.teams.put("bar", "Bar")) == rule
+  expect broken_by("ann", db => db.team_of.put("ann", "bar")) == rule
+}
+
+test "nobody can post in someone else's name" {
+  expect broken_by_notice("maya", "fresh", notice => { notice.writer_id = "omar" })
+    == "nobody can post in someone else's name"
+}
+
+test "one of a question's choices is right" {
+  rule = "one of a question's choices is right"
+  expect broken_by("maya", db => db.right_choices.put("fresh", Private("maya", 9))) == rule
+  expect broken_by_notice("maya", "fresh", notice => { notice.wording.choices[1].id = 9 }) == rule
+}
+
+test "a question that has been tried can't change" {
+  id = each("fresh", "tried")
+  broken = [
+    broken_by_notice("maya", id, notice => { notice.wording.prompt = "Why?" }),
+    broken_by_notice("maya", id, notice => { notice.wording.choices[0].text = "Never" }),
+    broken_by("maya", db => db.right_choices.put(id, Private("maya", at_closing))),
+    broken_by("maya", db => db.notices.remove(id)),
+  ]
+  for rule in broken {
+    expect if id == "fresh" {
+      rule is none
+    } else {
+      rule == "a question that has been tried can't change"
+    }
+  }
+}
+
+test "you acknowledge for yourself, with the right choice, and for good" {
+  (bos, anns) = (attempt(0, at_closing), attempt(0, every_four_hours))
+  expect broken_by("bo", db => put_answer(edit db, "bo", bos, acknowledged: every_four_hours))
+    is none
+  expect broken_by("maya", db => put_answer(edit db, "bo", bos, acknowledged: every_four_hours))
+    == "nobody can answer for someone else"
+  expect broken_by("bo", db => put_answer(edit db, "bo", bos, acknowledged: at_closing))
+    == "only the right choice acknowledges"
+  passed_off = FirstAttempt { ..attempt(1, at_closing), is_wrong: false }
+  expect broken_by("cy", db => put_answer(edit db, "cy", passed_off))
+    == "only the right choice acknowledges"
+
+  undone = "an answer can't be undone"
+  expect broken_by("ann", db => put_answer(edit db, "ann", anns)) == undone
+  expect broken_by("bo", db => put_answer(edit db, "bo", attempt(0, at_opening))) == undone
+  expect broken_by("bo", db => db.answers.remove(("tried", "bo"))) == undone
+}
+
+test "a first attempt is counted once, in the current round" {
+  expect cy_is_wrong(Tally { first_attempts: 1, wrong: 1, is_unclear: true }) is none
+  expect cy_is_wrong(Tally { first_attempts: 2, wrong: 1, is_unclear: true })
+    == "a tally counts each first attempt once"
+  expect cy_is_wrong(Tally { first_attempts: 1 }) == "a tally counts each wrong first attempt once"
+  expect broken_by("cy", db => put_answer(edit db, "cy", attempt(0, at_closing)))
+    == "a first attempt counts in the round that it's made in"
+}
+
+fn cy_is_wrong(tally: Tally) -> Text? {
+  broken_by("cy", db => {
+    put_answer(edit db, "cy", attempt(1, at_closing))
+    db.tallies.put(("tried", 1), tally)
+  })
+}
+
+test "a third wrong marks a round unclear, for good" {
+  rule = "a third wrong marks a round unclear, for good"
+  a_quarter = Tally { first_attempts: 4, wrong: 1 }
+  expect cy_is_wrong(Tally { first_attempts: 3, wrong: 1 }) == rule
+  expect cy_is_wrong(Tally { ..a_quarter, is_unclear: true }) == rule
+  expect broken_by("maya", db => db.tallies.put(("tried", 0), a_quarter)) == rule
+  expect broken_by("maya", db => db.tallies.put(("fresh", 0), Tally { is_unclear: true })) == rule
+}
+
+test "a clarification is never changed" {
+  rule = "a clarification is never changed"
+  expect broken_by_notice("maya", "tried", notice => notice.clarifications.clear()) == rule
+  expect broken_by_notice("maya", "tried", notice => { notice.clarifications[0].text = "No." })
+    == rule
+}
+
+test "staff ask in their own name, and can't reply or share" {
+  asked = Comment { text: "Why?", asker_id: "ann", at: Moment.epoch() }
+  reply = Reply { text: "Because.", writer_id: "maya", at: Moment.epoch() }
+  expect broken_by("ann", db => db.comments.put(("tried", "1"), asked)) is none
+  for forged in [
+    Comment { ..asked, asker_id: "bo" },
+    Comment { ..asked, reply },
+    Comment { ..asked, is_shared: true },
+  ] {
+    expect broken_by("ann", db => db.comments.put(("tried", "1"), forged)) is not none
+  }
 }
