@@ -1,21 +1,30 @@
+import calls { Edit, Seen }
 import server/access_test { Customer }
 import server/scenarios { anonymous }
 import server/two_worlds
 import ./account { joined, signed_in }
+import ./discussion { asks }
+import ./fixtures {
+  at_closing, at_opening, every_four_hours, for_teams, fridge_notice, new_manager, picking, picks,
+  posted,
+}
 import ./main { play }
 import ./people { invited }
+import ./posting { Details }
+import ./state { TeamName }
+import ./teams
+import ./upkeep
 
-// This fails if a user can see or change what's another's, or use what's only for staff. It finds
-// each export by itself, so keep it when you replace the example. If the app is meant to share
-// something, list that here.
+// This fails if a user can see or change what's another's, or use what's only for managers. It
+// finds each export by itself.
 test "each route keeps users apart" with scenarios {
   set_time_limit(5m)
   access_test.run(play, set_up_users, [:shared("/_calls/reset/*")])
 }
 
-// The test above lets a `:shared` route send anything. This one plays a scene twice, changing only
-// a secret, and fails if any route then sends an outsider something different. Copy it for each
-// thing that your app hides, such as a private title or a bid.
+// Each of these plays a scene twice, changing only a secret, and fails if any route then sends an
+// outsider something different.
+
 test "only managers can tell what a member's email address is" with scenarios {
   set_time_limit(5m)
   two_worlds.run(play, worlds => {
@@ -29,27 +38,88 @@ test "only managers can tell what a member's email address is" with scenarios {
   })
 }
 
+test "staff can't tell which choice is right, even after trying another" with scenarios {
+  set_time_limit(5m)
+  two_worlds.run(
+    play,
+    worlds => {
+      ((maya, id), ann, first) = (posted(), joined("ann"), fridge_notice())
+      _ = worlds.secretly_either(
+        owner: maya,
+        outsiders: [ann, anonymous()],
+        () => maya.post_call(Server.posting.update(id, Edit.of(first, first))),
+        () => maya.post_call(Server.posting.update(id, Edit.of(first, Details {
+          ..first,
+          right_choice: at_closing,
+        }))),
+      )
+      expect not picks(ann, id, at_opening)
+    },
+    except: ["POST /_calls/answering/pick"],
+  )
+}
+
+test "staff can't tell what a colleague picked" with scenarios {
+  set_time_limit(5m)
+  two_worlds.run(play, worlds => {
+    ((_, id), ann, bo) = (posted(), joined("ann"), joined("bo"))
+    (one, other) = (picking(bo, id, at_opening), picking(bo, id, at_closing))
+    _ = worlds.secretly_either(
+      owner: bo,
+      outsiders: [ann],
+      () => bo.post_call(one),
+      () => bo.post_call(other),
+    )
+    expect picks(ann, id, every_four_hours)
+  })
+}
+
+test "a colleague can't pass on the right choice by asking about it" with scenarios {
+  set_time_limit(5m)
+  two_worlds.run(play, worlds => {
+    ((_, id), ann, bo) = (posted(), joined("ann"), joined("bo"))
+    _ = worlds.secretly_either(
+      owner: bo,
+      outsiders: [ann],
+      () => bo.post_call(Server.discussion.ask(id, "Why is it the second?")),
+      () => bo.post_call(Server.discussion.ask(id, "Why is it the third?")),
+    )
+    expect not picks(ann, id, at_opening)
+  })
+}
+
 // List what a lower role may use after `except`, so that a route that's added later is refused too.
 const only_for_admins = """
   /_calls/people/* except /_calls/people/list /_calls/people/invite /_calls/people/withdraw
   /_calls/people/set_disabled
   """
 
-// This is called for each of two users, on one server. If the test can't make an export work, it
-// prints a line to add here, and a release waits for that.
+const only_for_managers = """
+  /_calls/board/overview /_calls/discussion/reply /_calls/discussion/set_shared /_calls/people/*
+  /_calls/posting/* /_calls/reminders/* /_calls/results/* /_calls/roster/* /_calls/teams/*
+  /_calls/upkeep/*
+  """
+
+// This is called for each of two members of staff, on one server. Each has a team to themselves, so
+// neither may see the other's notices.
 fn set_up_users(name: Str) -> Customer {
-  (user, signed_out, admin) = (joined(name), joined("old-{name}"), signed_in("admin"))
+  ((user, user_id), signed_out, admin) = (invited(name), joined("old-{name}"), signed_in("admin"))
   expect signed_out.post("/_calls/sign_out", "").status() == 204
-  ((clerk, _), (leaver, leaver_id)) =
-    (invited("clerk-{name}", :manager), invited("left-{name}", :manager))
+  (manager, (leaver, leaver_id)) = (new_manager("boss-{name}"), invited("left-{name}", :manager))
+
+  team = manager.send(Server.teams.add(TeamName.of("{name}s") else panic("that's short enough")))
+  manager.send(Server.teams.assign(user_id, team))
+  posting = Server.posting.post(for_teams("Knives", [team]))
+  (current, past) = (manager.send(posting), manager.send(posting))
+  manager.send(Server.upkeep.set_archived(past, true))
+  _ = (picks(user, current, at_closing), asks(user, current, "Why?"))
+  user.send(Server.discussion.remove(current, asks(user, current, "When?"), Seen.of(none)))
+
   Customer {
     people: [user],
-    staff: [copy admin, copy clerk],  // They may see every user's data.
-    staff_only: [
-      "/_calls/people/*", "/_calls/board/overview", "/_calls/posting/*", "/_calls/reminders/*",
-      "/_calls/results/*", "/_calls/roster/*", "/_calls/teams/*", "/_calls/upkeep/*",
-    ],
-    refused: [(signed_out, "/_calls/account/me"), (clerk, only_for_admins)],
+    staff: [copy admin, copy manager],  // They may see every user's data.
+    staff_only: [only_for_managers],
+    refused: [(signed_out, "/_calls/account/me"), (manager, only_for_admins)],
     leavers: [(leaver, admin.new_call(Server.people.set_disabled(leaver_id, true)))],
   }
 }
