@@ -8,6 +8,7 @@ import ./fixtures {
 import ./main { play }
 import ./posting { Details }
 import ./reading
+import ./results
 
 with scenarios
 
@@ -77,6 +78,30 @@ test "when an edit races a first attempt, just one of them is saved" {
 
       expect replies.count(reply => reply.status() == 200) == 1
     })
+  })
+}
+
+test "four people who answer at once are each counted" {
+  play(() => {
+    (maya, id) = posted()
+    staff = ["ann", "bo", "cy", "di"].map(name => joined(name))
+    choices = [at_opening, every_four_hours, at_closing, at_closing]
+    _ = simulate(only: [], () => tasks.map_index(4, i => picks(staff[i], id, choices[i])))
+    counts = maya.send(Server.results.of(id)).overall.counts
+    expect counts.map(count => count.first_attempts) == [1, 1, 2]
+    expect maya.send(Server.reading.open(id)).is_unclear
+  })
+}
+
+test "a first attempt counts once, even if the server crashes or its disk fails" {
+  play(() => {
+    ((maya, id), ann) = (posted(), joined("ann"))
+    fixtures.first_attempts(id, ["bo", "cy", "di"], every_four_hours)
+    wrong = picking(ann, id, at_closing)
+    _ = simulate(() => ann.post_call(wrong))
+    expect not ann.send(wrong)
+    expect maya.send(Server.results.of(id)).overall.wrong == 1
+    expect not maya.send(Server.reading.open(id)).is_unclear
   })
 }
 
