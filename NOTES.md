@@ -40,3 +40,4 @@
 - Each thing that's asked gets one reply, which any manager can correct. Its asker can remove it until then, and a manager can at any time.
 - A clarification doesn't undo anyone's acknowledgement. Those who had acknowledged see it flagged on their board until they open the notice, and so does someone who gets a reply.
 - Posting sends no email. A manager can email a notice's outstanding people, once an hour at most.
+- Managers can change their own name. Staff keep the one that they were invited by, so that none can appear on a roster as another.

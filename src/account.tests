@@ -46,3 +46,14 @@ test "signing in takes the right password, which its owner can change" with scen
     expect tab.is_visible("Your password has been changed.")
   })
 }
+
+test "the first admin can put their own name on their notices" with scenarios, test_tabs {
+  play(() => {
+    admin = signed_in("admin")
+    tab = admin.open_tab("/account")
+    tab.type("The name on your notices", "Ines Vidal")
+    tab.click("Save name")
+    expect admin.send(Server.account.me()).name == "Ines Vidal"
+    expect not anonymous().send(Server.account.has_no_accounts())
+  })
+}

@@ -62,7 +62,7 @@ view AccountMenu(me: Me) {
         <Avatar name={me.name}/>
         <span class="wide-only">{me.name}</span>
       }
-      <menus.MenuLink href="/account">"Password"</menus.MenuLink>
+      <menus.MenuLink href="/account">"Account"</menus.MenuLink>
       <menus.MenuItem on.click={Server.sign_out("/")}>"Sign out"</menus.MenuItem>
     </menus.Menu>
   </div>

@@ -3,9 +3,16 @@ import ../../src/account
 import ./layout { Field }
 
 pub view SignInForm() {
+  live has_no_accounts = Server.account.has_no_accounts()
+
   <div class="paper sign-in">
     <h1>"Staff notices"</h1>
     <p class="muted">"Read each notice, and answer one question to show that it made sense."</p>
+    if @has_no_accounts == true {
+      <p class="alert warning">
+        "This board has no accounts yet. Start its server with ADMIN_EMAIL and ADMIN_PASSWORD to add the first."
+      </p>
+    }
     <form on.submit={await Server.account.sign_in(form)}>
       <Field label="Email" name="email" type="email" required autocomplete="username"/>
       <Field
