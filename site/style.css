@@ -14,17 +14,18 @@
   --sheet-padding: clamp(1.1rem, 4vw, 2rem);
 }
 
-body { background: var(--wall) }
+html, body { background: var(--wall) }
 main { overflow-wrap: break-word }
 h1 { font-size: 2rem }
 main form, .alert, .alert p { max-width: none }
 :is(.paper, .card) form > footer { margin-top: 0; padding-top: 0; border: 0 }
 .alert.warning { border: 1px solid color-mix(in srgb, var(--amber) 45%, transparent) }
-.person .avatar { width: 1.75rem; height: 1.75rem; font-size: 0.7rem }
 .byline { color: var(--muted-foreground); font-size: 0.85rem }
 .written { white-space: pre-wrap; overflow-wrap: anywhere }
 .reading { --gap: 1.5rem; width: 100%; max-width: 44rem; margin-inline: auto }
 .person { display: inline-flex; align-items: center; gap: 0.6rem; vertical-align: middle }
+.person .avatar { width: 1.75rem; height: 1.75rem; font-size: 0.7rem }
+.person small { display: block; font-weight: 400 }
 .track { height: 0.55rem; border-radius: 1rem; background: var(--muted); overflow: hidden }
 .fill { height: 100%; border-radius: inherit; background: var(--bar, var(--primary)); print-color-adjust: exact }
 
@@ -70,7 +71,18 @@ main form, .alert, .alert p { max-width: none }
 
 /* Signing in */
 .lobby { max-width: 28rem; margin-inline: auto; padding-top: 12vh }
-.lobby .brand { display: flex; align-items: center; justify-content: center; gap: 0.5rem; color: inherit; font: 700 1.5rem var(--font-heading); text-decoration: none }
+
+.lobby .brand {
+  display: flex;
+  align-items: center;
+  justify-content: center;
+  gap: 0.5rem;
+  padding-bottom: 1rem;
+  color: inherit;
+  font: 700 1.5rem var(--font-heading);
+  text-decoration: none;
+}
+
 .sign-in { gap: 1rem }
 .signed-out { visibility: hidden }
 .sign-in-again { width: 26rem; border: 0; background: none; box-shadow: none }

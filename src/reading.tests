@@ -24,7 +24,9 @@ test "staff try again until they're right, and only then see the right choice" {
     expect tab.texts(css(".choice.wrong")) == ["At closing"] and tab.is_disabled("At closing")
     expect tab.has_text(css(".question"), "Not that one.") and tab.count(css(".right")) == 0
 
-    choose(tab, "Every four hours")
+    tab.click("Every four hours")
+    expect not tab.has_text(css(".question"), "Not that one.")
+    tab.click("Acknowledge")
     tab.reload()
     expect tab.texts(css(".choice.right")) == ["Every four hours"]
     expect tab.has_text(css(".question"), "You acknowledged this on Mar 1, 2027")

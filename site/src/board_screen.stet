@@ -93,10 +93,10 @@ fn stage_of(progress: Progress) -> Stage {
 view Figures(overview: Overview) {
   <dl class="figures card">
     <div>
-      <dt>"Unclear notices"</dt><dd>"{overview.notices.count(it => it.card.is_unclear)}"</dd>
+      <dt>"Marked unclear"</dt><dd>"{overview.notices.count(it => it.card.is_unclear)}"</dd>
     </div>
-    <div><dt>"Questions to reply to"</dt><dd>"{overview.notices.sum(it => it.waiting)}"</dd></div>
-    <div><dt>"People outstanding"</dt><dd>"{overview.people_outstanding}"</dd></div>
+    <div><dt>"Waiting for a reply"</dt><dd>"{overview.notices.sum(it => it.waiting)}"</dd></div>
+    <div><dt>"Staff outstanding"</dt><dd>"{overview.people_outstanding}"</dd></div>
   </dl>
 }
 

@@ -9,6 +9,7 @@ import ../../src/reading { ShownNotice, SignedText }
 import ./parts { Byline }
 
 pub view DiscussionPanel(notice: ShownNotice, talk: Discussion, is_manager: Bool) {
+  if notice.is_archived and talk.threads.is_empty() { return }
   <section class="card stack discussion">
     <h2>"Asked about this notice"</h2>
     if talk.threads.is_empty() and talk.held_back == 0 {
@@ -22,7 +23,7 @@ pub view DiscussionPanel(notice: ShownNotice, talk: Discussion, is_manager: Bool
     for thread in talk.threads {
       <ThreadView notice_id={notice.id} thread={thread} is_manager={is_manager}/>
     }
-    if talk.held_back > 0 {
+    if talk.held_back > 0 and not notice.is_archived {
       <p class="muted held-back">
         <Icon name={icons.lock}/>
         " {talk.held_back.with_noun("question", "questions")} from colleagues will show once you've acknowledged the notice."

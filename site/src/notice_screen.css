@@ -11,8 +11,14 @@
 
 /* A manager has the notice on one side, and its results on the other. */
 .desk { display: grid; grid-template-columns: minmax(0, 1fr); align-items: start; gap: 1.5rem }
-.desk > .stack { gap: 1.5rem }
 
-@media (min-width: 60rem) {
+@media (width >= 60rem) {
   .desk { grid-template-columns: minmax(0, 4fr) minmax(0, 3fr) }
+  .desk > .stack { gap: 1.5rem }
+}
+
+/* In one column, the results come before the discussion. */
+@media (width < 60rem) {
+  .desk > .stack { display: contents }
+  .desk :global(.discussion) { order: 1 }
 }

@@ -54,7 +54,9 @@ view ManagerView(notice: ShownNotice, talk: Discussion) {
     <div class="alert warning">
       <Icon name={icons.triangle_alert}/>
       <div>
-        <strong>"This notice is marked unclear until you add a clarification."</strong>
+        <strong>
+          "Wrong first attempts reached a third, so this is marked unclear until you clarify it."
+        </strong>
         <p>
           if notice.version.round > 0 { "Since the last one, " }
           if @found?.rounds.last() is some(round) { "{verdict(round)}" }

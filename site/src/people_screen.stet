@@ -35,8 +35,7 @@ view PeopleScreen() at "/people" in Shell {
 
 view PeopleTable(everyone: List<Person>, all_teams: List<Team>, is_admin: Bool) {
   live columns = [
-    data_table.column("name", "Name"),
-    data_table.column("email", "Email"),
+    data_table.column("name", "Name", also_shows: ["email"]),
     data_table.column("role", "Role"),
     data_table.column("team", "Team"),
     data_table.actions_column("Actions"),
@@ -49,7 +48,6 @@ view PeopleTable(everyone: List<Person>, all_teams: List<Team>, is_admin: Bool) 
       view cell(person, field) {
         match field {
           "name" => <NameCell person={person}/>
-          "email" => "{person.email}"
           "role" => "{person.role.title}"
           "team" => <TeamSelect person={person} all_teams={all_teams}/>
           else => if person.may_change { <PersonMenu person={person} is_admin={is_admin}/> }
@@ -63,7 +61,7 @@ view PeopleTable(everyone: List<Person>, all_teams: List<Team>, is_admin: Bool) 
 view NameCell(person: Person) {
   <span class="person">
     <Avatar name={person.name}/>
-    {person.name}
+    <span>{person.name}<small class="muted">{person.email}</small></span>
     if person.is_disabled {
       <span class="badge danger">"Disabled"</span>
     } else if person.is_invited {

@@ -23,6 +23,9 @@ view ChoicesForm(notice: ShownNotice) {
   var picked: Int? = none
   live decision = calls.deciding_on(notice.version)
 
+  // Once they pick again, being told "not that one" would seem to be about the new choice.
+  live was_just_wrong = @picked is none and not notice.wrong_choices.is_empty()
+
   fn send() {
     choice = @picked else fail calls.invalid("Pick one of the choices.")
     _ = await Server.answering.pick(notice.id, @decision.seen, choice)
@@ -47,11 +50,11 @@ view ChoicesForm(notice: ShownNotice) {
         </label>
       }
     </div>
-    <p role="status" class={if notice.wrong_choices.is_empty() { "muted" } else { "alert" }}>
-      if notice.wrong_choices.is_empty() {
-        "Pick the right choice to acknowledge this notice. You can try again if you need to."
-      } else {
+    <p role="status" class={if @was_just_wrong { "alert" } else { "muted" }}>
+      if @was_just_wrong {
         "Not that one. Have another look at the notice and try again, or ask about it below."
+      } else {
+        "Pick the right choice to acknowledge this notice. You can try again if you need to."
       }
     </p>
     <button class="primary">"Acknowledge"</button>

@@ -92,7 +92,7 @@ view EditNotice(id: Text) at "/notices/{id}/edit" in Shell {
   >
     <h1>"Edit notice"</h1>
     if @is_fixed {
-      <p class="alert">
+      <p class="alert primary">
         "Someone has tried the question, so the wording is fixed. You can still change who it's for, and when it's due."
       </p>
     }
