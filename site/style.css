@@ -68,6 +68,8 @@ main form, .alert, .alert p { max-width: none }
 }
 
 .paper:has(.badge.warning) { --pin: var(--amber) }
+.refusal { gap: 1rem; width: min(30rem, 92%); margin: 10vh auto }
+.refusal h1 { font-size: 1.4rem }
 
 /* Signing in */
 .lobby { max-width: 28rem; margin-inline: auto; padding-top: 12vh }

@@ -31,8 +31,8 @@ test "staff see what's left to acknowledge, with the soonest due first" {
 test "a manager sees what needs them, and how far each notice has got" {
   play(() => {
     tab = busy_cafe().maya.open_tab("/")
-    expect tab.texts(css(".figures dd")) == ["1", "1", "6"]
-    expect tab.texts(css(".stage-attention .badge")) == ["Unclear", "1 to reply to", "Due Mar 5"]
+    expect tab.texts(css(".figures dd")) == ["1", "2", "6"]
+    expect tab.texts(css(".stage-attention .badge")) == ["Unclear", "2 to reply to", "Due Mar 5"]
     expect tab.texts(css(".stage-waiting h3"))
       == ["Bin day has moved", "Tips are pooled from Monday"]
     expect tab.texts(css(".stage-finished h3")) == ["Knives stay out of the sink"]

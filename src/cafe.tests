@@ -50,6 +50,7 @@ pub fn busy_cafe() -> Cafe {
     )
   )
   _ = asks(staff[3], allergens, "Does this cover phone orders?")
+  _ = asks(staff[4], allergens, "Who checks it if the shift lead is on a break?")
   Cafe { maya, ann: staff[0], flo: staff[5], allergens, tips }
 }
 

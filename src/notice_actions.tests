@@ -22,6 +22,12 @@ test "a manager is told why a notice is unclear, and clarifies it" {
     tab.click("Add clarification")
     expect tab.texts(css(".clarification p")) == ["At 8, 12 and 4."]
     expect not tab.is_visible("Unclear") and tab.count(css(".alert")) == 0
+
+    first_attempts(id, ["di"], fixtures.at_opening)
+    expect becomes_true(
+      5s,
+      () => tab.has_text(css("main"), "Since the last clarification, 1 of 1 first"),
+    )
   })
 }
 

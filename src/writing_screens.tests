@@ -59,6 +59,18 @@ test "a notice with no right choice is refused, and what was typed stays" {
   })
 }
 
+test "a half-written notice lasts through a reload, until it's discarded" {
+  play(() => {
+    tab = new_manager("maya").open_tab("/new")
+    fill_in(tab)
+    wait(5s)
+    tab.reload()
+    expect tab.value("Choice 3") == "Friday"
+    for step in ["Discard notice", "Discard it", "New notice"] { tab.click(step) }
+    expect tab.value("Title") == ""
+  })
+}
+
 test "the editor saves new wording until someone tries the question, and then locks it" {
   play(() => {
     (maya, id) = posted()

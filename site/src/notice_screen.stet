@@ -58,7 +58,7 @@ view ManagerView(notice: ShownNotice, talk: Discussion) {
           "Wrong first attempts reached a third, so this is marked unclear until you clarify it."
         </strong>
         <p>
-          if notice.version.round > 0 { "Since the last one, " }
+          if notice.version.round > 0 { "Since the last clarification, " }
           if @found?.rounds.last() is some(round) { "{verdict(round)}" }
         </p>
       </div>

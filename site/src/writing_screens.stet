@@ -2,6 +2,7 @@
 import drafts
 import editing { Draft }
 import router
+import widgets/dialog
 import widgets/toasts
 import ../../src/posting { Details }
 import ../../src/teams { Team }
@@ -45,11 +46,17 @@ view PostForm(heading: Str, original: Details?, all_teams: List<Team>) {
       <button
         type="button"
         on.click={
-          form.reset()
-          router.push("/")
+          if await dialog.confirm(
+            "Discard this notice?",
+            accept: "Discard it",
+            is_destructive: true,
+          ) {
+            form.reset()
+            router.push("/")
+          }
         }
       >
-        "Discard"
+        "Discard notice"
       </button>
     </footer>
   </form>
