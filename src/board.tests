@@ -2,7 +2,8 @@ import test_tabs { css }
 import server/scenarios { anonymous, wait }
 import ./account { joined }
 import ./cafe { busy_cafe }
-import ./fixtures { due_on, new_manager }
+import ./discussion { asks }
+import ./fixtures { at_closing, due_on, new_manager, picks, posted }
 import ./main { play }
 import ./posting
 
@@ -40,6 +41,14 @@ test "a manager sees what needs them, and how far each notice has got" {
       == ["3 of 6", "0 of 6", "2 of 6", "3 of 3"].map(it => "{it} acknowledged")
     expect tab.attribute(css(".stage-attention .fill"), "style") is some(style)
       and style.contains("50%")
+  })
+}
+
+test "a notice needs its manager if it's unclear, or if something asked has no reply" {
+  play(() => {
+    ((maya, id), ann) = (posted(), joined("ann"))
+    if each(true, false) { _ = picks(ann, id, at_closing) } else { _ = asks(ann, id, "Why?") }
+    expect maya.open_tab("/").texts(css(".stage-attention h3")) == ["Fridge checks"]
   })
 }
 
