@@ -41,3 +41,4 @@
 - A clarification doesn't undo anyone's acknowledgement. Those who had acknowledged see it flagged on their board until they open the notice, and so does someone who gets a reply.
 - Posting sends no email. A manager can email a notice's outstanding people, once an hour at most.
 - Managers can change their own name. Staff keep the one that they were invited by, so that none can appear on a roster as another.
+- A manager who is made staff is asked the questions like anyone else, though they may have seen the answers.

@@ -29,7 +29,7 @@ claim never uses private_rows.read_as except [
   state.State.invariants,
 ]
 
-// Nothing can test a choice without saving it as a try.
+// Only the mutation that saves a try can test a choice.
 claim never uses access.is_right except [answering.pick]
 
 fn main() {

@@ -53,8 +53,7 @@ pub const store_options: saved_state.Options = saved_state.Options {
   members: members.Options {
     token_transport: :cookie,
     names: :confirmed_emails,
-    // So that an admin who leaves can be removed by another. Any admin can then demote or disable
-    // the rest, so say that in your README.
+    // This lets one admin remove another who has left.
     top_role: Role.admin.rank(),
   },
 }
@@ -64,8 +63,8 @@ pub State is saved_state.Stored {
   keeps_jobs = true
   staff_role = Role.manager.rank()  // The lowest rank for an export that takes `Manager`.
 
-  // This runs after every change, whichever mutation, job or sign-up made it. If a rule is broken,
-  // nothing is saved. To add a rule, copy one of these, and test it in state.tests.
+  // These are checked before any change is saved, and each `proved require` shows that no mutation
+  // can break its rule. rules.stet says what each means, and state.tests breaks each on purpose.
   fn rules(before: State, after: State, edit tx: saved_state.Tx) {
     // A new table won't compile until it's listed here. Give it a rule, or write `name: _`.
     State {
