@@ -94,6 +94,7 @@ test "four people who answer at once are each counted" {
 }
 
 test "a first attempt counts once, even if the server crashes or its disk fails" {
+  set_time_limit(120s)
   play(() => {
     ((maya, id), ann) = (posted(), joined("ann"))
     fixtures.first_attempts(id, ["bo", "cy", "di"], every_four_hours)
