@@ -1,12 +1,12 @@
 import calls { Edit, Seen }
 import server/access_test { Customer }
-import server/scenarios { anonymous }
+import server/scenarios { TestClient, anonymous }
 import server/two_worlds
 import ./account { joined, signed_in }
 import ./discussion { asks }
 import ./fixtures {
-  at_closing, at_opening, every_four_hours, for_teams, fridge_notice, new_manager, picking, picks,
-  posted,
+  at_closing, at_opening, clarifying, every_four_hours, for_teams, fridge_notice, new_manager,
+  picking, picks, posted,
 }
 import ./main { play }
 import ./people { invited }
@@ -38,25 +38,54 @@ test "only managers can tell what a member's email address is" with scenarios {
   })
 }
 
-test "staff can't tell which choice is right, even after trying another" with scenarios {
+// What a manager can do to a notice while it's on someone's screen.
+type Event = nothing | reworded | clarified | archived | readdressed
+
+// A pick that's accepted is meant to tell, so the scene sends its own picks: a choice that's wrong
+// in both worlds, and then every choice in a way that's refused.
+test "staff can't tell which choice is right, from a wrong pick or a refused one" with scenarios {
   set_time_limit(5m)
+  event = each(Event.all)
   two_worlds.run(
     play,
     worlds => {
-      ((maya, id), ann, first) = (posted(), joined("ann"), fridge_notice())
+      ((maya, id), ann, bo, first) = (posted(), joined("ann"), joined("bo"), fridge_notice())
+      every_pick = [at_opening, every_four_hours, at_closing].map(it => picking(ann, id, it))
       _ = worlds.secretly_either(
         owner: maya,
-        outsiders: [ann, anonymous()],
+        outsiders: [ann, bo, anonymous()],
         () => maya.post_call(Server.posting.update(id, Edit.of(first, first))),
         () => maya.post_call(Server.posting.update(id, Edit.of(first, Details {
           ..first,
           right_choice: at_closing,
         }))),
       )
-      expect not picks(ann, id, at_opening)
+
+      // Bo never makes an attempt. Ann does, unless that would stop the rewording.
+      expect picks(bo, id, 9) fails _
+      if event is not :reworded { expect not picks(ann, id, at_opening) }
+      bring_about(event, maya, id)
+      if event is :nothing { return }
+      for late in every_pick {
+        for person in [ann, bo] { expect person.send(late) fails _ }
+      }
     },
     except: ["POST /_calls/answering/pick"],
   )
+}
+
+fn bring_about(event: Event, manager: TestClient, id: Str) {
+  saved = manager.send(Server.posting.details(id))
+  var typed = copy saved
+  match event {
+    :nothing => return
+    :clarified => return manager.send(clarifying(manager, id))
+    :archived => return manager.send(Server.upkeep.set_archived(id, true))
+    :reworded => typed.wording.title = "Fridge log"
+    :readdressed => typed.addressing.team_ids = [manager.send(Server.teams.add("Bar"))]
+  }
+
+  _ = manager.send(Server.posting.update(id, Edit.of(saved, typed)))
 }
 
 test "staff can't tell what a colleague picked" with scenarios {
