@@ -118,20 +118,21 @@ pub fn acknowledgements(db: State, _manager: Manager, id: Str) -> Map<Text, Mome
 // The comments on a notice that `user` may read, with their ids, oldest first.
 pub fn comments(db: State, user: User, id: Str) -> List<(Text, Comment)> {
   _ = notice(db, user, id)
+  answer = own_answer(db, user, id)
   db.comments.all()
     .under(id)
     .to_list()
-    .filter(((_, found)) => may_read(db, user, id, found))
+    .filter(((_, found)) => may_read(user, answer, found))
     .map(((key, found)) => (copy key.1, copy found))
 }
 
 // A colleague's comment might give the right choice away, so it's held back until the reader has
 // found that, unless a manager has shared it.
-fn may_read(db: State, user: User, id: Str, found: Comment) -> Bool {
+fn may_read(user: User, answer: Answer?, found: Comment) -> Bool {
   roles.is_manager(user.role)
     or found.is_shared
     or found.asker_id == user.id
-    or own_answer(db, user, id)?.acknowledgement is not none
+    or answer?.acknowledgement is not none
 }
 
 pub fn own_comments(db: State, user: User, id: Str) -> List<Comment> {
@@ -140,7 +141,8 @@ pub fn own_comments(db: State, user: User, id: Str) -> List<Comment> {
 
 pub fn comment(db: State, user: User, id: Str, comment_id: Str) -> Comment {
   _ = notice(db, user, id)
-  if db.comments.get((id, comment_id)) is some(found) and may_read(db, user, id, found) {
+  if db.comments.get((id, comment_id)) is some(found)
+      and may_read(user, own_answer(db, user, id), found) {
     return found
   }
 

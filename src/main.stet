@@ -15,6 +15,9 @@ import server/saved_state
 import ./access
 import ./answering
 import ./people
+import ./posting
+import ./privacy  // so that its claims are proved
+import ./results
 import ./routes
 import ./state { database }
 
@@ -31,6 +34,11 @@ claim never uses private_rows.read_as except [
 
 // Only the mutation that saves a try can test a choice.
 claim never uses access.is_right except [answering.pick]
+
+// The only other mutation that can read a right choice is the one that edits it, and privacy.stet
+// covers that. So no other can copy one to where staff would see it, or work it out from attempts.
+claim never uses access.right_choice except [posting.details, posting.update, results.of]
+claim never uses access.first_attempts except [results.of]
 
 fn main() {
   system.private_file_modes()  // so that this machine's other users can't read what it saves

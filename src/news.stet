@@ -11,10 +11,8 @@ pub data News { kind: Kind, at: Moment }
 
 // The latest news that `user` hasn't read.
 pub fn unread(db: State, user: User, id: Str, notice: Notice) -> News? {
-  var found = List<News>()
-  for comment in access.own_comments(db, user, id) {
-    if comment.reply is some(reply) { found.push(News { kind: :reply, at: reply.at }) }
-  }
+  var found = access.own_comments(db, user, id)
+    .filter_map(comment => comment.reply.map(reply => News { kind: :reply, at: reply.at }))
 
   if access.own_answer(db, user, id)?.acknowledgement is some(acknowledgement)
       and notice.clarifications.last() is some(added)

@@ -46,6 +46,12 @@ pub fn State.is_unclear(self, id: Str, notice: Notice) -> Bool {
   @tallies.get((id, notice.round()))?.is_unclear else false
 }
 
+// Claims can look inside any row, since they never run.
+pub spec fn State.right_choice(self, id: Str) -> Int? {
+  row = try @right_choices.row(id)
+  row.read(private_rows.read_as(row.owner))
+}
+
 pub const database = saved_state.Database<State>.new()
 
 // Users sign in with an email address that they've shown is theirs. Their session is in a cookie.
