@@ -47,6 +47,24 @@ pub fn answers_are_own(before: State, after: State, tx: Tx) -> Bool {
   after.answers.all_changes(before.answers, (key, _, _) => key.1 == tx.user_id)
 }
 
+// The rule above goes by an answer's key, and the roster names its owner.
+pub fn answers_are_under_their_owners(before: State, after: State) -> Bool {
+  after.answers.all_changes(before.answers, (key, _, row) => row is none or row?.owner == key.1)
+}
+
+// This doesn't call access.stet, or a mistake there would change the rule along with the code.
+pub fn only_its_staff_answer(before: State, after: State, tx: Tx) -> Bool {
+  after.answers.all_changes(before.answers, (key, _, _) => is_on_callers_board(before, tx, key.0))
+}
+
+fn is_on_callers_board(db: State, tx: Tx, id: Str) -> Bool {
+  notice = db.notices.get(id) else return false
+  (team_ids, own_team) = (notice.addressing.team_ids, db.team_of.get(tx.user_id))
+  not roles.is_manager(tx.role)
+    and not notice.is_archived
+    and (team_ids.is_empty() or team_ids.any(team_id => own_team == team_id))
+}
+
 // A first attempt is never changed or removed, and nor is an acknowledgement.
 pub fn answers_stay(before: State, after: State) -> Bool {
   after.answers.all_changes(before.answers, (_, old_row, new_row) => {
@@ -66,6 +84,19 @@ pub fn marked_truly(before: State, after: State) -> Bool {
     (old_row is not none or first.is_wrong == (right_choice != first.choice))
       and (acknowledgement == inside(old_row)?.acknowledgement
         or acknowledgement?.choice == right_choice)
+  })
+}
+
+// A right first attempt acknowledges at once. Nor is a later right pick saved among someone's wrong
+// choices, which their screen would stop them from picking again.
+pub fn right_picks_acknowledge(before: State, after: State) -> Bool {
+  after.answers.all_changes(before.answers, (key, old_row, new_row) => {
+    answer = inside(new_row) else return true
+    right_choice = inside(after.right_choices.get(key.0)) else return true
+    was_ruled_out = inside(old_row) is some(earlier) and earlier.wrong_choices.has(right_choice)
+    (old_row is not none
+        or (answer.first.choice == right_choice) == (answer.acknowledgement is not none))
+      and (was_ruled_out or not answer.wrong_choices.has(right_choice))
   })
 }
 

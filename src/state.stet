@@ -119,12 +119,24 @@ pub State is saved_state.Stored {
       tx.keeps_rule("nobody can answer for someone else", rules.answers_are_own(before, after, tx))
     proved require kept_own_answers
 
+    kept_audience = tx.keeps_rule(
+      "only staff answer, and only a notice that's on their board",
+      rules.only_its_staff_answer(before, after, tx),
+    )
+    proved require kept_audience
+
     kept_answers = tx.keeps_rule("an answer can't be undone", rules.answers_stay(before, after))
     proved require kept_answers
 
     kept_marking =
       tx.keeps_rule("only the right choice acknowledges", rules.marked_truly(before, after))
     proved require kept_marking
+
+    kept_right_picks = tx.keeps_rule(
+      "the right choice always acknowledges",
+      rules.right_picks_acknowledge(before, after),
+    )
+    proved require kept_right_picks
 
     kept_rounds = tx.keeps_rule(
       "a first attempt counts in the round that it's made in",
@@ -151,6 +163,12 @@ pub State is saved_state.Stored {
 
   // These are about all the rows, so a release also tests them on the rows that it starts with.
   fn invariants(before: State, after: State, edit checks: saved_state.Checks) {
+    kept_owners = checks.keeps_rule(
+      "an answer is saved under its owner's id",
+      rules.answers_are_under_their_owners(before, after),
+    )
+    proved require kept_owners
+
     // A person has one answer to a notice, so these keep their later tries from counting.
     attempts_add_up = after.answers.totals_match(
       before.answers,

@@ -39,7 +39,11 @@ fn put_answer(edit db: State, id: Str, first: FirstAttempt, acknowledged: Int? =
 
 // Returns the name of the first rule that this edit breaks. Only Maya is a manager.
 fn broken_by(user_id: Str, make_edit: fn(edit State)) -> Text? {
-  (before, role) = (sample(), if user_id == "maya" { Role.manager } else { Role.staff })
+  broken_in(sample(), user_id, make_edit)
+}
+
+fn broken_in(before: State, user_id: Str, make_edit: fn(edit State)) -> Text? {
+  role = if user_id == "maya" { Role.manager } else { Role.staff }
   var after = copy before, tx = saved_state.fake_tx(user_id, Moment.epoch(), role.rank())
   make_edit(edit after)
   saved_state.run_rules(before, after, edit tx)
@@ -108,6 +112,46 @@ test "you acknowledge for yourself, with the right choice, and for good" {
   expect broken_by("ann", db => put_answer(edit db, "ann", anns)) == undone
   expect broken_by("bo", db => put_answer(edit db, "bo", attempt(0, at_opening))) == undone
   expect broken_by("bo", db => db.answers.remove(("tried", "bo"))) == undone
+}
+
+test "an answer is saved under its owner's id" {
+  in_cys_name = Private("cy", Answer {
+    first: attempt(0, at_closing),
+    acknowledgement: Acknowledgement { choice: every_four_hours, at: Moment.epoch() },
+  })
+
+  expect broken_by("bo", db => db.answers.put(("tried", "bo"), in_cys_name))
+    == "an answer is saved under its owner's id"
+}
+
+test "only staff answer, and only a notice that's on their board" {
+  rule = "only staff answer, and only a notice that's on their board"
+  expect broken_by("maya", db => put_answer(edit db, "maya", attempt(1, at_closing))) == rule
+
+  var before = sample()
+  _ = before.notices.update("tried", notice => { notice.addressing.team_ids = ["kitchen"] })
+  expect bo_acknowledges(before) == rule
+  before.team_of.put("bo", "bar")
+  expect bo_acknowledges(before) == rule
+  before.team_of.put("bo", "kitchen")
+  expect bo_acknowledges(before) is none
+  _ = before.notices.update("tried", notice => { notice.is_archived = true })
+  expect bo_acknowledges(before) == rule
+}
+
+fn bo_acknowledges(before: State) -> Text? {
+  broken_in(
+    before,
+    "bo",
+    db => put_answer(edit db, "bo", attempt(0, at_closing), acknowledged: every_four_hours),
+  )
+}
+
+test "the right choice always acknowledges" {
+  rule = "the right choice always acknowledges"
+  expect broken_by("cy", db => put_answer(edit db, "cy", attempt(1, every_four_hours))) == rule
+  locked_out = Answer { first: attempt(0, at_closing), wrong_choices: [every_four_hours] }
+  expect broken_by("bo", db => db.answers.put(("tried", "bo"), Private("bo", locked_out))) == rule
 }
 
 test "a first attempt is counted once, in the current round" {
