@@ -1,7 +1,7 @@
 // Who may see and do what. Queries and mutations get their rows from these functions, and don't
 // test the user themselves.
 import calls
-import server/backend { User }
+import server/backend { Tx, User }
 import server/private_rows
 import ./roles { Manager }
 import ./saved/answer_rows { Answer, FirstAttempt }
@@ -61,14 +61,14 @@ pub fn managed_notice(db: State, _manager: Manager, id: Str) -> Notice {
   db.notices.get(id) else fail calls.not_found(no_such_notice)
 }
 
-pub fn may_rewrite(user: User, found: Notice) -> Bool {
-  roles.is_admin(user.role) or (roles.is_manager(user.role) and found.writer_id == user.id)
+pub fn may_rewrite(user_id: Str, role: Int, found: Notice) -> Bool {
+  roles.is_admin(role) or (roles.is_manager(role) and found.writer_id == user_id)
 }
 
-// Returns the notice if `manager` may edit or delete it.
-pub fn notice_to_rewrite(db: State, manager: Manager, id: Str) -> Notice {
+// Returns the notice if `manager` may edit or delete it. It asks `tx` who that is, as the rules do.
+pub fn notice_to_rewrite(db: State, manager: Manager, tx: Tx, id: Str) -> Notice {
   found = managed_notice(db, manager, id)
-  if not may_rewrite(User.of_staff(manager), found) {
+  if not may_rewrite(tx.user_id, tx.role, found) {
     fail calls.forbidden("Only its writer or an admin can edit or delete a notice.")
   }
 

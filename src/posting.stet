@@ -42,7 +42,7 @@ export mutation update(
   id: Text,
   change: Edit<Details>,
 ) -> Details {
-  (notice, saved) = (access.notice_to_rewrite(db, manager, id), saved_details(db, manager, id))
+  (notice, saved) = (access.notice_to_rewrite(db, manager, tx, id), saved_details(db, manager, id))
   typed = change.over(saved)
   check_addressing(db, typed.addressing, saved.addressing.due, tx.now)
   if typed.wording != saved.wording or typed.right_choice != saved.right_choice {
@@ -54,9 +54,15 @@ export mutation update(
   typed
 }
 
-export mutation delete(manager: Manager, edit db: State, id: Text, seen: Seen<Wording>) {
+export mutation delete(
+  manager: Manager,
+  edit db: State,
+  edit tx: Tx,
+  id: Text,
+  seen: Seen<Wording>,
+) {
   if not db.notices.has(id) { return }
-  seen.check_unchanged(access.notice_to_rewrite(db, manager, id).wording)
+  seen.check_unchanged(access.notice_to_rewrite(db, manager, tx, id).wording)
   check_untried(db, id)
   db.notices.remove(id)
   db.right_choices.remove(id)

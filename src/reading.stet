@@ -36,6 +36,7 @@ pub data ShownNotice {
 export query open(user: User, db: State, id: Text) -> ShownNotice {
   notice = access.notice(db, user, id)
   answer = access.own_answer(db, user, id)
+  may_edit = access.may_rewrite(user.id, user.role, notice)
   ShownNotice {
     id,
     version: notice.version(),
@@ -48,8 +49,8 @@ export query open(user: User, db: State, id: Text) -> ShownNotice {
     ),
     is_unclear: db.is_unclear(id, notice),
     is_archived: notice.is_archived,
-    may_edit: access.may_rewrite(user, notice),
-    may_delete: access.may_rewrite(user, notice) and not db.has_been_tried(id),
+    may_edit,
+    may_delete: may_edit and not db.has_been_tried(id),
     wrong_choices: answer?.wrong_choices else [],
     acknowledgement: answer?.acknowledgement,
     unread: news.unread(db, user, id, notice),

@@ -3,7 +3,12 @@ import server/private_rows { Private }
 import server/saved_state { Tx }
 import ./roles
 import ./saved/answer_rows { Answer }
+import ./saved/comment_rows { Comment }
 import ./state { State }
+
+pub fn only_managers_give_names(before: State, after: State, tx: Tx) -> Bool {
+  roles.is_manager(tx.role) or after.names.all_changes(before.names, (_, _, _) => false)
+}
 
 pub fn only_managers_manage(before: State, after: State, tx: Tx) -> Bool {
   roles.is_manager(tx.role)
@@ -15,6 +20,39 @@ pub fn only_managers_manage(before: State, after: State, tx: Tx) -> Bool {
 
 pub fn posted_in_own_name(before: State, after: State, tx: Tx) -> Bool {
   after.notices.all_new_values(before.notices, notice => notice.writer_id, id => id == tx.user_id)
+}
+
+pub fn clarified_in_own_name(before: State, after: State, tx: Tx) -> Bool {
+  after.notices.all_changes(before.notices, (_, old_notice, new_notice) => {
+    later = new_notice?.clarifications else return true
+    earlier_count = min(old_notice?.clarifications.size else 0, later.size)
+    later[earlier_count..].all(added => added.writer_id == tx.user_id)
+  })
+}
+
+// Changing someone's words counts as writing in their name, so whoever corrects a reply signs it.
+pub fn discussed_in_own_name(before: State, after: State, tx: Tx) -> Bool {
+  after.comments.all_changes(before.comments, (_, old_comment, new_comment) => {
+    Comment { text, asker_id, reply, .. } = new_comment else return true
+    is_as_asked = old_comment?.text == text and old_comment?.asker_id == asker_id
+    (is_as_asked or asker_id == tx.user_id)
+      and (reply == old_comment?.reply or reply?.writer_id == tx.user_id)
+  })
+}
+
+pub fn only_writers_rewrite(before: State, after: State, tx: Tx) -> Bool {
+  roles.is_admin(tx.role)
+    or (after.notices.all_changes(before.notices, (_, old_notice, new_notice) => {
+      notice = old_notice else return true
+      notice.writer_id == tx.user_id
+        or (new_notice?.wording == notice.wording
+          and new_notice?.addressing == notice.addressing
+          and new_notice?.writer_id == notice.writer_id)
+    })
+      and after.right_choices.all_changes(before.right_choices, (id, _, _) => {
+        notice = before.notices.get(id) else return true
+        notice.writer_id == tx.user_id
+      }))
 }
 
 // Either table can break this, so both are looked at.
@@ -124,14 +162,19 @@ pub fn clarifications_stay(before: State, after: State) -> Bool {
   })
 }
 
+// They can only ask about a notice that's on their board, and take that back until it has a reply.
 pub fn staff_only_ask(before: State, after: State, tx: Tx) -> Bool {
   roles.is_manager(tx.role)
-    or after.comments.all_changes(before.comments, (_, old_comment, new_comment) => {
-      (old_comment is none or old_comment?.asker_id == tx.user_id) and match new_comment {
-        some(comment) =>
-          comment.asker_id == tx.user_id and comment.reply is none and not comment.is_shared
-        none => true
+    or after.comments.all_changes(before.comments, (key, old_comment, new_comment) => {
+      if old_comment is some(asked) and (asked.asker_id != tx.user_id or asked.reply is not none) {
+        return false
       }
+
+      comment = new_comment else return true
+      comment.asker_id == tx.user_id
+        and comment.reply is none
+        and not comment.is_shared
+        and is_on_callers_board(before, tx, key.0)
     })
 }
 

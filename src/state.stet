@@ -74,7 +74,7 @@ pub State is saved_state.Stored {
   fn rules(before: State, after: State, edit tx: saved_state.Tx) {
     // A new table won't compile until it's listed here. Give it a rule, or write `name: _`.
     State {
-      names,
+      names: _,
       teams: _,
       team_of: _,
       notices: _,
@@ -85,11 +85,11 @@ pub State is saved_state.Stored {
       read_through: _,
     } = after
 
-    only_own_name = names.all_changes(before.names, (member_id, _, _) => member_id == tx.user_id)
-    tx.guard_rule(
-      "only a manager can set someone else's name",
-      only_own_name or roles.is_manager(tx.role),
+    kept_names = tx.keeps_rule(
+      "only a manager can set a name",
+      rules.only_managers_give_names(before, after, tx),
     )
+    proved require kept_names
 
     kept_managing = tx.keeps_rule(
       "only a manager can change notices or teams",
@@ -102,6 +102,24 @@ pub State is saved_state.Stored {
       rules.posted_in_own_name(before, after, tx),
     )
     proved require kept_writers
+
+    kept_clarifiers = tx.keeps_rule(
+      "nobody can clarify in someone else's name",
+      rules.clarified_in_own_name(before, after, tx),
+    )
+    proved require kept_clarifiers
+
+    kept_speakers = tx.keeps_rule(
+      "nobody can ask or reply in someone else's name",
+      rules.discussed_in_own_name(before, after, tx),
+    )
+    proved require kept_speakers
+
+    kept_rewriting = tx.keeps_rule(
+      "only its writer or an admin can edit or delete a notice",
+      rules.only_writers_rewrite(before, after, tx),
+    )
+    proved require kept_rewriting
 
     kept_right_choices = tx.keeps_rule(
       "one of a question's choices is right",

@@ -6,8 +6,10 @@ import ./saved/comment_rows { Reply }
 import ./saved/notice_rows { Clarification }
 
 // Maya has posted two notices. Ann got "tried" right, Bo got it wrong, and Maya then clarified it.
+// Ann has asked about it, and Maya has replied.
 fn sample() -> State {
   var db = State {}
+  db.names.put("ann", "Ann")
   for id in ["fresh", "tried"] {
     details = fridge_notice()
     db.notices.put(id, Notice {
@@ -25,6 +27,9 @@ fn sample() -> State {
   db.tallies.put(("tried", 0), Tally { first_attempts: 2, wrong: 1, is_unclear: true })
   added = Clarification { text: "All day.", writer_id: "maya", at: Moment.epoch() }
   _ = db.notices.update("tried", notice => notice.clarifications.push(added))
+  reply = Reply { text: "Yes.", writer_id: "maya", at: Moment.epoch() }
+  asked = Comment { text: "Sundays too?", asker_id: "ann", at: Moment.epoch(), reply }
+  db.comments.put(("tried", "replied"), asked)
   db
 }
 
@@ -37,14 +42,20 @@ fn put_answer(edit db: State, id: Str, first: FirstAttempt, acknowledged: Int? =
   db.answers.put(("tried", id), Private(id, Answer { first, acknowledgement }))
 }
 
-// Returns the name of the first rule that this edit breaks. Only Maya is a manager.
+table role_of(user_id: Str) -> Role {
+  "ines"           => :admin
+  "maya" or "omar" => :manager
+  else             => :staff
+}
+
+// Returns the name of the first rule that this edit breaks.
 fn broken_by(user_id: Str, make_edit: fn(edit State)) -> Text? {
   broken_in(sample(), user_id, make_edit)
 }
 
 fn broken_in(before: State, user_id: Str, make_edit: fn(edit State)) -> Text? {
-  role = if user_id == "maya" { Role.manager } else { Role.staff }
-  var after = copy before, tx = saved_state.fake_tx(user_id, Moment.epoch(), role.rank())
+  var after = copy before
+  var tx = saved_state.fake_tx(user_id, Moment.epoch(), role_of(user_id).rank())
   make_edit(edit after)
   saved_state.run_rules(before, after, edit tx)
   tx.broken_rule.map(broken => "{broken.text()}")
@@ -54,9 +65,16 @@ fn broken_by_notice(user_id: Str, id: Str, change: fn(edit Notice)) -> Text? {
   broken_by(user_id, db => { _ = db.notices.update(id, change) })
 }
 
-test "only a manager can set someone else's name" {
-  expect broken_by(each("ann", "maya"), db => db.names.put("ann", "Ann")) is none
-  expect broken_by("bo", db => db.names.put("ann", "Ann")) is not none
+fn broken_by_comment(user_id: Str, change: fn(edit Comment)) -> Text? {
+  broken_by(user_id, db => { _ = db.comments.update(("tried", "replied"), change) })
+}
+
+test "only a manager can set a name" {
+  rule = "only a manager can set a name"
+  expect broken_by("maya", db => db.names.put("ann", "Bo")) is none
+  expect broken_by(each("ann", "bo"), db => db.names.put("ann", "Bo")) == rule
+  expect broken_by("ann", db => db.names.remove("ann")) == rule
+  expect broken_by("ann", db => db.names.put("cy", "Cy")) == rule
 }
 
 test "only a manager can change notices or teams" {
@@ -71,6 +89,45 @@ test "only a manager can change notices or teams" {
 test "nobody can post in someone else's name" {
   expect broken_by_notice("maya", "fresh", notice => { notice.writer_id = "omar" })
     == "nobody can post in someone else's name"
+}
+
+test "nobody can clarify in someone else's name" {
+  omars = Clarification { text: "At night too.", writer_id: "omar", at: Moment.epoch() }
+  expect broken_by_notice("omar", "tried", notice => notice.clarifications.push(omars)) is none
+  expect broken_by_notice("maya", "tried", notice => notice.clarifications.push(omars))
+    == "nobody can clarify in someone else's name"
+}
+
+test "nobody can ask or reply in someone else's name" {
+  rule = "nobody can ask or reply in someone else's name"
+  omars = Reply { text: "It's the law.", writer_id: "omar", at: Moment.epoch() }
+  expect broken_by_comment("omar", comment => { comment.reply = omars }) is none
+  expect broken_by_comment("omar", comment => { comment.is_shared = true }) is none
+  expect broken_by_comment("maya", comment => { comment.reply = omars }) == rule
+  expect broken_by_comment("omar", comment => {
+    comment.reply = Reply { ..omars, writer_id: "maya" }
+  }) == rule
+
+  expect broken_by_comment("maya", comment => { comment.text = "Why bother?" }) == rule
+  expect broken_by_comment("maya", comment => { comment.asker_id = "bo" }) == rule
+}
+
+test "only its writer or an admin can edit or delete a notice" {
+  user_id = each("maya", "ines", "omar")
+  broken = [
+    broken_by_notice(user_id, "fresh", notice => { notice.wording.title = "Fridge log" }),
+    broken_by_notice(user_id, "fresh", notice => { notice.addressing.team_ids = ["bar"] }),
+    broken_by_notice(user_id, "fresh", notice => { notice.writer_id = user_id }),
+    broken_by(user_id, db => db.right_choices.put("fresh", Private("maya", at_closing))),
+    broken_by(user_id, db => db.notices.remove("fresh")),
+  ]
+  for rule in broken {
+    expect if user_id == "omar" {
+      rule == "only its writer or an admin can edit or delete a notice"
+    } else {
+      rule is none
+    }
+  }
 }
 
 test "one of a question's choices is right" {
@@ -197,4 +254,11 @@ test "staff ask in their own name, and can't reply or share" {
   ] {
     expect broken_by("ann", db => db.comments.put(("tried", "1"), forged)) is not none
   }
+}
+
+test "staff can't ask about a notice that isn't on their board, or remove a reply" {
+  rule = "staff ask in their own name, and can't reply or share"
+  asked = Comment { text: "Why?", asker_id: "ann", at: Moment.epoch() }
+  expect broken_by("ann", db => db.comments.put(("deleted", "1"), asked)) == rule
+  expect broken_by("ann", db => db.comments.remove(("tried", "replied"))) == rule
 }
