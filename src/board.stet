@@ -8,6 +8,7 @@ import ./account
 import ./news
 import ./roles { Manager }
 import ./roster
+import ./rules
 import ./saved/notice_rows { Notice }
 import ./state { database, State }
 import ./teams
@@ -39,13 +40,29 @@ pub data Overview { notices: List<Progress>, people_outstanding: Int }
 const excerpt_bytes = 400
 
 // The notices on the user's board, newest first.
-export query mine(user: User, db: State) -> List<Card> { cards(db, user, :board) }
+export query mine(user: User, db: State) -> List<Card> {
+  claim if succeeds {
+    every card in result { shows_its_mark(db, card) }
+  }
 
-export query archived(user: User, db: State) -> List<Card> { cards(db, user, :archive) }
+  cards(db, user, :board)
+}
+
+export query archived(user: User, db: State) -> List<Card> {
+  claim if succeeds {
+    every card in result { shows_its_mark(db, card) }
+  }
+
+  cards(db, user, :archive)
+}
 
 export query overview(manager: Manager, request: Request) -> Overview {
   staff = roster.current_staff(database.members())
   database.read(request, db => summarize(db, manager, staff))
+}
+
+spec fn shows_its_mark(db: State, card: Card) -> Bool {
+  card.is_unclear == rules.is_marked(db, card.id)
 }
 
 type Place = board | archive
@@ -73,6 +90,10 @@ fn card_for(db: State, user: User, id: Str, notice: Notice) -> Card {
 }
 
 fn summarize(db: State, manager: Manager, staff: [Member]) -> Overview {
+  claim if succeeds {
+    every progress in result.notices { shows_its_mark(db, progress.card) }
+  }
+
   var notices = List<Progress>(), outstanding_ids = Set<Text>()
   user = User.of_staff(manager)
   for card in cards(db, user, :board) {

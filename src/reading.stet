@@ -4,6 +4,7 @@ import server/backend { User }
 import ./access
 import ./account
 import ./news { News }
+import ./rules
 import ./saved/answer_rows { Acknowledgement }
 import ./saved/notice_rows { Message, Version }
 import ./state { State }
@@ -34,6 +35,8 @@ pub data ShownNotice {
 }
 
 export query open(user: User, db: State, id: Text) -> ShownNotice {
+  claim if succeeds { result.is_unclear == rules.is_marked(db, id) }
+
   notice = access.notice(db, user, id)
   answer = access.own_answer(db, user, id)
   may_edit = access.may_rewrite(user.id, user.role, notice)

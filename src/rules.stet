@@ -154,6 +154,46 @@ pub fn unclear_at_a_third(before: State, after: State) -> Bool {
   })
 }
 
+// Whether the notice is marked unclear. The queries claim that this is what they send.
+pub fn is_marked(db: State, id: Str) -> Bool {
+  notice = db.notices.get(id) else return false
+  db.tallies.get((id, notice.clarifications.size))?.is_unclear == true
+}
+
+// Posting, editing, archiving or deleting a notice neither sets its mark nor clears it.
+pub fn only_clarifying_clears_the_mark(before: State, after: State) -> Bool {
+  after.notices.all_changes(before.notices, (id, old_notice, new_notice) => {
+    is_clarified =
+      (new_notice?.clarifications.size else 0) > (old_notice?.clarifications.size else 0)
+    is_marked(after, id) == (is_marked(before, id) and not is_clarified)
+  })
+}
+
+// Otherwise a new notice, or a clarification, could begin a round that's already marked. Any of
+// three tables can break this.
+pub fn tallies_are_of_begun_rounds(before: State, after: State) -> Bool {
+  after.tallies.all_changes(
+    before.tallies,
+    (key, _, tally) => tally is none or has_begun(after, key),
+  )
+    and after.notices.all_changes(before.notices, (id, old_notice, new_notice) => {
+      earlier = old_notice else return true
+      later = new_notice else return not before.has_been_tried(id)
+      later.clarifications.size >= earlier.clarifications.size
+    })
+    and after.answers.all_changes(before.answers, (_, _, row) => row is not none)
+}
+
+// Whether a notice has been tried, and has reached this round.
+fn has_begun(db: State, key: (Text, Int)) -> Bool {
+  claim result == db.has_begun(key.0, key.1)
+
+  (id, round) = key
+  db.has_been_tried(id)
+    and db.notices.get(id) is some(notice)
+    and round <= notice.clarifications.size
+}
+
 pub fn clarifications_stay(before: State, after: State) -> Bool {
   after.notices.all_changes(before.notices, (_, old_notice, new_notice) => {
     earlier = old_notice?.clarifications else return true

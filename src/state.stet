@@ -40,7 +40,12 @@ pub State is store.Tables
 
 pub fn State.team_name_of(self, user_id: Str) -> TeamName? { @teams.get(try @team_of.get(user_id)) }
 
-pub fn State.has_been_tried(self, notice_id: Str) -> Bool { @answers.count_under(notice_id) > 0 }
+pub fn State.has_been_tried(self, notice_id: Str) -> Bool {
+  // The rules and the code both call this, so only this claim would notice a mistake in it.
+  claim result == @is_answered(notice_id)
+
+  @answers.count_under(notice_id) > 0
+}
 
 pub fn State.is_unclear(self, id: Str, notice: Notice) -> Bool {
   @tallies.get((id, notice.round()))?.is_unclear else false
@@ -51,6 +56,25 @@ pub spec fn State.right_choice(self, id: Str) -> Int? {
   row = try @right_choices.row(id)
   row.read(private_rows.read_as(row.owner))
 }
+
+// Facts about all the rows, which other proofs rest on. `rules` proves that each change keeps them
+// true, and `invariants` tests them on the rows that a release starts with.
+pub spec fn State.is_valid(self) -> Bool {
+  (every key: (Text, Text) {
+    @answers.row(key) is none or @answers.row(key)?.owner == key.1
+  }) and every key: (Text, Int) { @tallies.row(key) is none or @has_begun(key.0, key.1) }
+}
+
+// Whether a notice has been tried, and has reached this round.
+pub spec fn State.has_begun(self, id: Str, round: Int) -> Bool {
+  @is_answered(id) and @notices.row(id) is some(notice) and round <= notice.clarifications.size
+}
+
+spec fn State.is_answered(self, id: Str) -> Bool {
+  any person_id: Text { @answers.row((id, person_id)) is not none }
+}
+
+pub proof fn new_state_is_valid() { claim State {}.is_valid() }
 
 pub const database = saved_state.Database<State>.new()
 
@@ -177,6 +201,14 @@ pub State is saved_state.Stored {
       rules.staff_only_ask(before, after, tx),
     )
     proved require kept_comments
+
+    // This rests on `is_valid`, so it can't use `keeps_rule`. Only tests can skip its proof.
+    clears_the_mark = rules.only_clarifying_clears_the_mark(before, after)
+    tx.guard_rule("a clarification clears the mark, and nothing else does", clears_the_mark)
+    if not tx.skips_proof {
+      proved require if before.is_valid() { clears_the_mark }
+      proved require if before.is_valid() { after.is_valid() }
+    }
   }
 
   // These are about all the rows, so a release also tests them on the rows that it starts with.
@@ -209,5 +241,11 @@ pub State is saved_state.Stored {
     )
     kept_wrong = checks.keeps_rule("a tally counts each wrong first attempt once", wrong_add_up)
     proved require kept_wrong
+
+    kept_begun = checks.keeps_rule(
+      "a tally is of a round that has begun",
+      rules.tallies_are_of_begun_rounds(before, after),
+    )
+    proved require kept_begun
   }
 }

@@ -236,6 +236,28 @@ test "a third wrong marks a round unclear, for good" {
   expect broken_by("maya", db => db.tallies.put(("fresh", 0), Tally { is_unclear: true })) == rule
 }
 
+test "a clarification clears the mark, and nothing else does" {
+  rule = "a clarification clears the mark, and nothing else does"
+  marked = Tally { first_attempts: 1, wrong: 1, is_unclear: true }
+  added = Clarification { text: "At night too.", writer_id: "maya", at: Moment.epoch() }
+  var before = sample()
+  before.tallies.put(("tried", 1), marked)
+  var clarified = before.notices.get("tried") else panic("it's in the sample")
+  clarified.clarifications.push(added)
+  expect broken_in(before, "maya", db => db.notices.put("tried", clarified)) is none
+
+  // No mutation can save these rows, so it takes them to get past the other rules.
+  for key in [("tried", 2), ("fresh", 0)] { before.tallies.put(key, marked) }
+  expect broken_in(before, "maya", db => db.notices.put("tried", clarified)) == rule
+  expect broken_in(before, "maya", db => db.notices.remove("fresh")) == rule
+}
+
+test "a tally is of a round that has begun" {
+  key = each(("tried", 2), ("fresh", 0), ("deleted", 0))
+  expect broken_by("maya", db => db.tallies.put(key, Tally {}))
+    == "a tally is of a round that has begun"
+}
+
 test "a clarification is never changed" {
   rule = "a clarification is never changed"
   expect broken_by_notice("maya", "tried", notice => notice.clarifications.clear()) == rule
