@@ -3,6 +3,7 @@ import calls { Seen }
 import server/backend { Tx, User }
 import server/private_rows { Private }
 import ./access
+import ./roles { Role }
 import ./saved/answer_rows { Acknowledgement, Answer, FirstAttempt }
 import ./saved/notice_rows { Version }
 import ./saved/tally_rows { Tally }
@@ -19,6 +20,33 @@ export mutation pick(
   seen: Seen<Version>,
   choice: Int,
 ) -> Bool {
+  spec was = (old db).answer(id, user.id)
+  spec had_acknowledged = was?.acknowledgement is not none
+
+  // The rules would all hold if every pick were refused, so this says just when one is accepted.
+  claim succeeds
+    == (user.role < Role.manager.rank()
+      and (old db).is_addressed_to(id, user.id)
+      and (old db).notices.row(id) is some(saved)
+      and not saved.is_archived
+      and (had_acknowledged
+        or (seen.value.is_that_of(saved)
+          and any offered in saved.wording.choices { offered.id == choice })))
+
+  // Nobody learns whether a choice is right without its being saved as a try.
+  claim if succeeds and not had_acknowledged {
+    result == (db.right_choice(id) == choice)
+      and db.answer(id, user.id) is some(answer)
+      and answer.first.choice == (was?.first.choice else choice)
+      and if result {
+        answer.acknowledgement == Acknowledgement { choice, at: tx.now }
+      } else {
+        answer.acknowledgement is none and answer.wrong_choices.has(choice)
+      }
+  }
+
+  claim if succeeds and had_acknowledged { result and identical(db, old db) }
+
   notice = access.notice_to_answer(db, user, id)
   earlier = access.own_answer(db, user, id)
   if earlier?.acknowledgement is not none { return true }

@@ -28,6 +28,11 @@ pub fn is_manager(rank: Int) -> Bool { rank >= Role.manager.rank() }
 
 pub fn is_admin(rank: Int) -> Bool { rank >= Role.admin.rank() }
 
+// The rules and the code both call those, so only this claim would notice a mistake in them.
+claim every role: Role {
+  is_manager(role.rank()) == (role is not :staff) and is_admin(role.rank()) == (role is :admin)
+}
+
 pub fn check_may_give_roles(rank: Int) {
   if not is_admin(rank) {
     fail calls.forbidden("Only an admin can give someone a role.")

@@ -51,7 +51,19 @@ pub fn State.is_unclear(self, id: Str, notice: Notice) -> Bool {
   @tallies.get((id, notice.round()))?.is_unclear else false
 }
 
-// Claims can look inside any row, since they never run.
+// ## For claims
+// These never run, so they can look inside any row. They share no code with what they judge.
+
+pub spec fn State.is_addressed_to(self, id: Str, person_id: Str) -> Bool {
+  team_ids = @notices.row(id)?.addressing.team_ids else return false
+  team_ids.size == 0 or any team_id in team_ids { @team_of.row(person_id) == team_id }
+}
+
+pub spec fn State.answer(self, id: Str, person_id: Str) -> Answer? {
+  row = try @answers.row((id, person_id))
+  row.read(private_rows.read_as(row.owner))
+}
+
 pub spec fn State.right_choice(self, id: Str) -> Int? {
   row = try @right_choices.row(id)
   row.read(private_rows.read_as(row.owner))
@@ -75,6 +87,8 @@ spec fn State.is_answered(self, id: Str) -> Bool {
 }
 
 pub proof fn new_state_is_valid() { claim State {}.is_valid() }
+
+// ## The store, and its rules
 
 pub const database = saved_state.Database<State>.new()
 

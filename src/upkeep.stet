@@ -3,6 +3,7 @@ import calls { Seen }
 import server/backend { Tx }
 import ./access
 import ./roles { Manager }
+import ./rules
 import ./saved/notice_rows { Clarification, Message, Notice, Version }
 import ./state { State }
 
@@ -15,6 +16,14 @@ export mutation clarify(
   seen: Seen<Version>,
   text: Message,
 ) {
+  // A manager can always clear the mark, as long as they've seen the notice as it is.
+  claim succeeds
+    == ((old db).notices.row(id) is some(saved)
+      and not saved.is_archived
+      and seen.value.is_that_of(saved))
+  claim if succeeds { db.notices.row(id)?.clarifications.last()?.text == text }
+  claim if succeeds and (old db).is_valid() { not rules.is_marked(db, id) }
+
   var notice = access.still_open(access.managed_notice(db, manager, id))
   seen.check_unchanged(
     notice.version(),

@@ -37,6 +37,10 @@ pub data Notice {
 // What someone had in front of them when they answered a notice, or clarified it.
 pub data Version { wording: Wording, round: Int }
 
+pub spec fn Version.is_that_of(self, notice: Notice) -> Bool {
+  @wording == notice.wording and @round == notice.clarifications.size
+}
+
 // The round that a first attempt would now count in (see tally_rows.stet).
 pub fn Notice.round(self) -> Int { @clarifications.size }
 
