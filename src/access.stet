@@ -96,10 +96,17 @@ pub fn own_answer(db: State, user: User, id: Str) -> Answer? {
 
 // A manager gets the first attempts without who made them.
 pub fn first_attempts(db: State, _manager: Manager, id: Str) -> List<FirstAttempt> {
-  db.answers.all()
-    .under(id)
-    .values()
-    .filter_map(stored => stored.read(private_rows.read_as(stored.owner))?.first)
+  claim result == db.first_attempts(id)
+
+  rows = db.answers.all().under(id).to_list()
+  spec wanted = db.answers.entries().filter(((key, _)) => key.0 == id)
+  prove every row in rows { row.0.0 == id }
+  prove every row in rows { wanted.has(row) }
+  prove every row in wanted { rows.has(row) }
+  prove every i in 1..rows.size { rows[i - 1].0 < rows[i].0 }
+  prove every i in 1..wanted.size { wanted[i - 1].0 < wanted[i].0 }
+  proof same_members_sorted(rows, wanted, (one, other) => one.0 < other.0)
+  rows.filter_map(((_, row)) => row.read(private_rows.read_as(row.owner))?.first)
 }
 
 // When each person acknowledged the notice, by their id.

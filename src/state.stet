@@ -7,7 +7,7 @@ import server/store
 import ../share/limits
 import ./roles { Role }
 import ./rules
-import ./saved/answer_rows { Answer }
+import ./saved/answer_rows { Answer, FirstAttempt }
 import ./saved/comment_rows { Comment }
 import ./saved/notice_rows { Notice }
 import ./saved/tally_rows { Tally }
@@ -62,6 +62,12 @@ pub spec fn State.is_addressed_to(self, id: Str, person_id: Str) -> Bool {
 pub spec fn State.answer(self, id: Str, person_id: Str) -> Answer? {
   row = try @answers.row((id, person_id))
   row.read(private_rows.read_as(row.owner))
+}
+
+pub spec fn State.first_attempts(self, id: Str) -> [FirstAttempt] {
+  @answers.entries()
+    .filter(((key, _)) => key.0 == id)
+    .filter_map(((_, row)) => row.read(private_rows.read_as(row.owner))?.first)
 }
 
 pub spec fn State.right_choice(self, id: Str) -> Int? {
