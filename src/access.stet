@@ -111,8 +111,21 @@ pub fn first_attempts(db: State, _manager: Manager, id: Str) -> List<FirstAttemp
 
 // When each person acknowledged the notice, by their id.
 pub fn acknowledgements(db: State, _manager: Manager, id: Str) -> Map<Text, Moment> {
+  claim if db.is_valid() {
+    every person_id: Text { result.get(person_id) == db.acknowledged_at(id, person_id) }
+  }
+
   var times = Map<Text, Moment>()
-  for stored in db.answers.all().under(id).values() {
+  rows = db.answers.all().under(id).to_list()
+  for done, (_, stored) in rows {
+    invariant if db.is_valid() {
+      every person_id, at in times { db.acknowledged_at(id, person_id) == at }
+    }
+
+    invariant if db.is_valid() {
+      every (key, _) in rows[..done] { times.get(key.1) == db.acknowledged_at(id, key.1) }
+    }
+
     answer = stored.read(private_rows.read_as(stored.owner))
     if answer?.acknowledgement is some(acknowledgement) { times[stored.owner] = acknowledgement.at }
   }

@@ -4,7 +4,7 @@ import server/backend { Request }
 import server/members { Member, Members }
 import ./access
 import ./account
-import ./roles { Manager }
+import ./roles { Manager, Role }
 import ./state { database, State }
 
 pub data Entry { key id: Text, name: Text, team: Text, is_invited: Bool, acknowledged_at: Moment? }
@@ -24,11 +24,36 @@ export query of(manager: Manager, request: Request, id: Text) -> Roster {
 
 // The people who are expected to answer. That includes those who haven't accepted their invitation.
 pub fn current_staff(accounts: Members) -> List<Member> {
+  spec everyone = accounts.list().items
+  claim every member in result { everyone.has(member) }
+  claim every member in everyone {
+    result.has(member) == (member.role < Role.manager.rank() and not member.disabled)
+  }
+
   accounts.list().items.filter(member => not member.disabled and not roles.is_manager(member.role))
 }
 
 // An acknowledgement stays on the roster after its person has left, or has changed team or role.
 pub fn for_notice(db: State, manager: Manager, staff: [Member], id: Str) -> Roster {
+  claim succeeds == (db.notices.row(id) is not none)
+
+  // Nobody is chased who needn't be, and nobody who has yet to acknowledge is overlooked.
+  claim if succeeds and db.is_valid() {
+    result.outstanding.map(listed => listed.id)
+      == staff.filter(member => has_yet_to_acknowledge(db, id, member.id)).map(member => member.id)
+  }
+
+  // Nobody gets the credit for another's acknowledgement, or goes without it for their own.
+  claim if succeeds and db.is_valid() {
+    (every listed in result.acknowledged {
+      listed.acknowledged_at is some(at) and db.acknowledged_at(id, listed.id) == at
+    })
+      and every person_id: Text {
+        db.acknowledged_at(id, person_id) is none
+          or any listed in result.acknowledged { listed.id == person_id }
+      }
+  }
+
   notice = access.managed_notice(db, manager, id)
   times = access.acknowledgements(db, manager, id)
   var roster = Roster { reminded_at: notice.reminded_at }
@@ -43,6 +68,10 @@ pub fn for_notice(db: State, manager: Manager, staff: [Member], id: Str) -> Rost
   }
 
   roster
+}
+
+spec fn has_yet_to_acknowledge(db: State, id: Str, person_id: Str) -> Bool {
+  db.is_addressed_to(id, person_id) and db.acknowledged_at(id, person_id) is none
 }
 
 fn entry(db: State, id: Str) -> Entry {

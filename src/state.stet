@@ -64,6 +64,10 @@ pub spec fn State.answer(self, id: Str, person_id: Str) -> Answer? {
   row.read(private_rows.read_as(row.owner))
 }
 
+pub spec fn State.acknowledged_at(self, id: Str, person_id: Str) -> Moment? {
+  @answer(id, person_id)?.acknowledgement?.at
+}
+
 pub spec fn State.first_attempts(self, id: Str) -> [FirstAttempt] {
   @answers.entries()
     .filter(((key, _)) => key.0 == id)
