@@ -3,6 +3,7 @@
 import calls
 import server/backend { Tx, User }
 import server/private_rows
+import server/store
 import ./roles { Manager }
 import ./saved/answer_rows { Answer, FirstAttempt }
 import ./saved/comment_rows { Comment }
@@ -13,6 +14,16 @@ import ./state { State }
 
 // The notices that `user` may read, with their ids, newest first.
 pub fn notices(db: State, user: User) -> List<(Text, Notice)> {
+  claim every (id, found) in result {
+    identical(db.notices.row(id), some(found)) and db.is_readable_by(id, user)
+  }
+
+  claim every id: Text {
+    if db.is_readable_by(id, user) {
+      any row in result { row.0 == id }
+    }
+  }
+
   (is_manager, team_id) = (roles.is_manager(user.role), db.team_of.get(user.id))
   db.notices.all().reversed().to_list().filter(((_, found)) => is_manager or is_for(found, team_id))
 }
@@ -138,8 +149,21 @@ pub fn acknowledgements(db: State, _manager: Manager, id: Str) -> Map<Text, Mome
 // The comments on a notice that `user` may read, with their ids, oldest first.
 pub fn comments(db: State, user: User, id: Str) -> List<(Text, Comment)> {
   _ = notice(db, user, id)
-  answer = own_answer(db, user, id)
-  db.comments.all()
+  readable(db.comments, user, id, own_answer(db, user, id))
+}
+
+// This isn't given the whole State, so the proofs in privacy.stet needn't look inside it.
+fn readable(
+  saved: store.Table<(Text, Text), Comment>,
+  user: User,
+  id: Str,
+  answer: Answer?,
+) -> List<(Text, Comment)> {
+  claim every (comment_id, found) in result {
+    identical(saved.row((id, comment_id)), some(found)) and may_read(user, answer, found)
+  }
+
+  saved.all()
     .under(id)
     .to_list()
     .filter(((_, found)) => may_read(user, answer, found))

@@ -41,17 +41,13 @@ const excerpt_bytes = 400
 
 // The notices on the user's board, newest first.
 export query mine(user: User, db: State) -> List<Card> {
-  claim if succeeds {
-    every card in result { shows_its_mark(db, card) }
-  }
+  claim succeeds and lists_just(result, db, user, :board)
 
   cards(db, user, :board)
 }
 
 export query archived(user: User, db: State) -> List<Card> {
-  claim if succeeds {
-    every card in result { shows_its_mark(db, card) }
-  }
+  claim succeeds and lists_just(result, db, user, :archive)
 
   cards(db, user, :archive)
 }
@@ -61,6 +57,22 @@ export query overview(manager: Manager, request: Request) -> Overview {
   database.read(request, db => summarize(db, manager, staff))
 }
 
+// Nobody is shown another team's notice, and nobody misses one of their own.
+spec fn lists_just(listed: [Card], db: State, user: User, place: Place) -> Bool {
+  (every card in listed {
+    belongs_in(db, user, place, card.id) and shows_its_mark(db, card)
+  })
+    and every id: Text {
+      if belongs_in(db, user, place, id) {
+        any card in listed { card.id == id }
+      }
+    }
+}
+
+spec fn belongs_in(db: State, user: User, place: Place, id: Str) -> Bool {
+  db.is_readable_by(id, user) and db.notices.row(id)?.is_archived == (place is :archive)
+}
+
 spec fn shows_its_mark(db: State, card: Card) -> Bool {
   card.is_unclear == rules.is_marked(db, card.id)
 }
@@ -68,12 +80,23 @@ spec fn shows_its_mark(db: State, card: Card) -> Bool {
 type Place = board | archive
 
 fn cards(db: State, user: User, place: Place) -> List<Card> {
-  access.notices(db, user)
-    .filter(((_, notice)) => notice.is_archived == (place is :archive))
-    .map(((id, notice)) => card_for(db, user, id, notice))
+  claim lists_just(result, db, user, place)
+
+  found =
+    access.notices(db, user).filter(((_, notice)) => notice.is_archived == (place is :archive))
+  prove every id: Text {
+    if belongs_in(db, user, place, id) {
+      any row in found { row.0 == id }
+    }
+  }
+
+  found.map(((id, notice)) => card_for(db, user, id, notice))
 }
 
 fn card_for(db: State, user: User, id: Str, notice: Notice) -> Card {
+  claim result.id == id
+  claim if identical(db.notices.row(id), some(notice)) { shows_its_mark(db, result) }
+
   Card {
     id,
     title: notice.wording.title,

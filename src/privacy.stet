@@ -256,3 +256,22 @@ pub fn editing_hides_the_right_choice(
     first is :refused(_) or second is :refused(_) or look_alike(one_after, other_after, reader)
   )
 }
+
+// ## Comments
+
+// What a colleague has asked could give the right choice away. A proof can't compare two walks of
+// the comments, so this looks at one reply, and access.tests compares two.
+pub fn comments_are_held_back(db: State, user: User, id: Text) -> ProofOnly<Bool> fails nothing {
+  proved require user.role < Role.manager.rank() and db.acknowledged_at(id, user.id) is none
+  claim result
+
+  sent = discussion.of(user, db, id) catch _ { return proof_only(not db.is_readable_by(id, user)) }
+  proof_only(
+    db.is_readable_by(id, user) and every thread in sent.threads {
+      db.comments.row((id, thread.id)) is some(saved)
+        and (saved.is_shared or saved.asker_id == user.id)
+        and thread.asked.text == saved.text
+        and thread.reply?.text == saved.reply?.text
+    }
+  )
+}

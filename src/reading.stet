@@ -35,7 +35,13 @@ pub data ShownNotice {
 }
 
 export query open(user: User, db: State, id: Text) -> ShownNotice {
+  claim succeeds == db.is_readable_by(id, user)
   claim if succeeds { result.is_unclear == rules.is_marked(db, id) }
+
+  // This is the version that a pick needs, so a screen that's up to date can always answer.
+  claim if succeeds {
+    db.notices.row(id) is some(saved) and result.version.is_that_of(saved)
+  }
 
   notice = access.notice(db, user, id)
   answer = access.own_answer(db, user, id)

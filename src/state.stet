@@ -1,5 +1,6 @@
 // What the server saves, and the rules that it follows. Rows are held in memory, and each change is
 // synced to a log on disk before the reply is sent.
+import server/backend { User }
 import server/members
 import server/private_rows { Private }
 import server/saved_state
@@ -57,6 +58,11 @@ pub fn State.is_unclear(self, id: Str, notice: Notice) -> Bool {
 pub spec fn State.is_addressed_to(self, id: Str, person_id: Str) -> Bool {
   team_ids = @notices.row(id)?.addressing.team_ids else return false
   team_ids.size == 0 or any team_id in team_ids { @team_of.row(person_id) == team_id }
+}
+
+pub spec fn State.is_readable_by(self, id: Str, user: User) -> Bool {
+  @notices.row(id) is not none
+    and (user.role >= Role.manager.rank() or @is_addressed_to(id, user.id))
 }
 
 pub spec fn State.answer(self, id: Str, person_id: Str) -> Answer? {
