@@ -12,6 +12,14 @@ import ./teams
 // What a manager fills in. It has the right choice, so it's never sent to staff.
 pub data Details { wording: Wording, right_choice: Int?, addressing: Addressing }
 
+// The rules can't see a request, so they'd let another choice be saved as right.
+spec fn Details.are_saved(self, db: State, id: Str) -> Bool {
+  db.notices.row(id) is some(notice)
+    and notice.wording == @wording
+    and notice.addressing == @addressing
+    and db.right_choice(id) == @right_choice
+}
+
 export query details(manager: Manager, db: State, id: Text) -> Details {
   saved_details(db, manager, id)
 }
@@ -20,6 +28,8 @@ export query has_been_tried(_: Manager, db: State, id: Text) -> Bool { db.has_be
 
 // Returns the new notice's id.
 export mutation post(_: Manager, edit db: State, edit tx: Tx, typed: Details) -> Text {
+  claim if succeeds { typed.are_saved(db, result) }
+
   right_choice = checked_right_choice(typed)
   check_addressing(db, typed.addressing, none, tx.now)
   id = tx.new_id()
@@ -42,6 +52,8 @@ export mutation update(
   id: Text,
   change: Edit<Details>,
 ) -> Details {
+  claim if succeeds { result.are_saved(db, id) }
+
   (notice, saved) = (access.notice_to_rewrite(db, manager, tx, id), saved_details(db, manager, id))
   typed = change.over(saved)
   check_addressing(db, typed.addressing, saved.addressing.due, tx.now)

@@ -55,7 +55,8 @@ pub fn only_writers_rewrite(before: State, after: State, tx: Tx) -> Bool {
       }))
 }
 
-// Either table can break this, so both are looked at.
+// Two choices that shared an id would both be right. Either table can break this, so both are
+// looked at.
 pub fn one_choice_is_right(before: State, after: State) -> Bool {
   after.notices.all_changes(before.notices, (id, old_notice, new_notice) => {
     old_notice?.wording == new_notice?.wording or offers_right_choice(after, id)
@@ -68,7 +69,8 @@ pub fn one_choice_is_right(before: State, after: State) -> Bool {
 
 fn offers_right_choice(db: State, id: Str) -> Bool {
   notice = db.notices.get(id) else return true
-  inside(db.right_choices.get(id)) is some(choice) and notice.wording.has_choice(choice)
+  right_choice = inside(db.right_choices.get(id)) else return false
+  notice.wording.choices.count(choice => choice.id == right_choice) == 1
 }
 
 // Removing a notice counts as changing its question.

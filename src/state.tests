@@ -134,6 +134,9 @@ test "one of a question's choices is right" {
   rule = "one of a question's choices is right"
   expect broken_by("maya", db => db.right_choices.put("fresh", Private("maya", 9))) == rule
   expect broken_by_notice("maya", "fresh", notice => { notice.wording.choices[1].id = 9 }) == rule
+  expect broken_by_notice("maya", "fresh", notice => {
+    notice.wording.choices[0].id = every_four_hours
+  }) == rule
 }
 
 test "a question that has been tried can't change" {

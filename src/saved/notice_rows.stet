@@ -49,8 +49,8 @@ pub fn Notice.version(self) -> Version { Version { wording: @wording, round: @ro
 // Whether two choices would look alike to a reader, or share an id.
 pub fn Wording.repeats_a_choice(self) -> Bool {
   texts = Set.of(@choices.map(choice => unicode.lower(unicode.trim(choice.text))))
-  ids = Set.of(@choices.map(choice => choice.id))
-  texts.size < @choices.size or ids.size < @choices.size
+  shares_an_id = @choices.any(choice => @choices.count(other => other.id == choice.id) > 1)
+  texts.size < @choices.size or shares_an_id
 }
 
 pub fn Wording.has_choice(self, id: Int) -> Bool { @choices.any(choice => choice.id == id) }
