@@ -3,6 +3,7 @@ import server/scenarios { checkpoint, last_as_reply, wait }
 import ./account { joined }
 import ./fixtures { at_closing, every_four_hours, first_attempts, posted }
 import ./main { play }
+import ./people
 
 with scenarios, test_tabs
 
@@ -32,5 +33,22 @@ test "only a manager sends reminders, and no more than once an hour" {
     expect maya.send(Server.reminders.send(id)) fails e and e.message.contains("an hour ago")
     wait(2m)
     expect maya.send(Server.reminders.send(id)) == 1
+  })
+}
+
+test "a reminder reaches someone who has only been invited, and gives no choice away" {
+  play(() => {
+    (maya, id) = posted()
+    maya.send(Server.people.invite("Ann", "ann@example.com", :staff, none))
+    wait(20s)
+    since = checkpoint()
+    expect maya.send(Server.reminders.send(id)) == 1
+    wait(20s)
+    expect last_as_reply(since.outgoing_calls("MAIL ann@example.com")).body.lines() == [
+      "Fridge checks",
+      "",
+      "Please read it, and answer its one question:",
+      "https://app.example/notices/{id}",
+    ]
   })
 }
