@@ -127,16 +127,19 @@ pub fn acknowledgements(db: State, _manager: Manager, id: Str) -> Map<Text, Mome
   }
 
   var times = Map<Text, Moment>()
-  rows = db.answers.all().under(id).to_list()
-  for done, (_, stored) in rows {
+  for row in db.answers.all().under(id) {
     invariant if db.is_valid() {
-      every person_id, at in times { db.acknowledged_at(id, person_id) == at }
+      every person_id: Text {
+        times.get(person_id)
+          == if _rest.rows_left().get((id, person_id)) is none {
+            db.acknowledged_at(id, person_id)
+          } else {
+            none
+          }
+      }
     }
 
-    invariant if db.is_valid() {
-      every (key, _) in rows[..done] { times.get(key.1) == db.acknowledged_at(id, key.1) }
-    }
-
+    stored = row.value()
     answer = stored.read(private_rows.read_as(stored.owner))
     if answer?.acknowledgement is some(acknowledgement) { times[stored.owner] = acknowledgement.at }
   }
