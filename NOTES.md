@@ -4,6 +4,7 @@
 - **Should one wrong answer be enough to mark a notice unclear?** The brief gives no minimum, so there's none. If the very first attempt is wrong, that's 1 of 1, and the notice is marked.
 - **Can a clarified notice become unclear again?** Here it can. A clarification starts a new count, which has only the first attempts made after it.
 - **Is "the manager" the writer, or any manager?** Here any manager may look after any notice, so that nothing waits for someone's day off. Only its writer or an admin may edit or delete it.
+- **Should staff see the unclear mark?** Here they do. It doesn't say which choice is right, but if only one colleague has answered, it shows that they were wrong.
 
 ## Rules that always hold
 
@@ -14,9 +15,9 @@
 - **Admins** are managers who also give out roles, and who may edit or delete another's notice.
 
 ### Questions and answers
-- Only a manager can post or change a notice, and nobody can post in someone else's name.
+- Only a manager can post or change a notice, and nobody can post, clarify, ask or reply in someone else's name.
 - Every notice has one question, with two to six choices, of which exactly one is right.
-- Staff never see which choice is right until they've picked it.
+- Staff never see which choice is right until they've picked it. A pick that's refused doesn't tell them.
 - You acknowledge a notice by picking the right choice, and in no other way. You may try again until you do.
 - Nobody can answer for you, and nobody can undo your first attempt or your acknowledgement.
 - Once anyone has tried a question, it can't change, and nor can its choices or which one is right.

@@ -13,23 +13,50 @@ That needs Node 22.15 or later. Open http://127.0.0.1:8081, sign in, and invite 
 The checks are `stet prove --thorough` and `stet test --thorough --scripts`.
 
 ## What's proved
-These hold for every change that the server can save, assuming that Stet's store works as it says.
-- Once anyone has tried a question, its wording, its choices and its right choice stay as they are, and its notice isn't deleted.
-- A notice's right choice is one of its choices, and an acknowledgement is only ever saved with that one. That the saved choice is the one you pressed is only tested.
-- Nobody answers for someone else, and no first attempt or acknowledgement is changed or removed.
-- The count that marks a notice unclear has each person's first attempt once, and none of their later tries.
-- That count is marked just when its wrong attempts reach a third, and then stays marked. Showing the mark, and clearing it with a clarification, are only tested.
-- A clarification stays as it was written, for as long as its notice exists.
-- Only managers change notices and teams, and they post in their own name. Staff ask in their own name, and can't reply.
-- Given each choice's count, the one that's named as drawing the most is a wrong one that somebody picked, and no wrong one drew more. Working out those counts, and naming every choice that ties, are only tested.
+The proofs are about the server. They assume that Stet's store and sign-in work as they say, and they say nothing of a call that panics, or of how long one takes.
+
+### The right choice stays hidden
+src/privacy.stet has these, for each query and mutation on the board's data that staff can call today.
+- What staff read, and what they're told when they ask, remove a comment or mark news as read, doesn't depend on any right choice, a colleague's answer or a count of attempts. That includes refusals. They do see the unclear mark.
+- A refused pick says nothing about which choice is right. An accepted one says only whether that choice is, and is saved as a try, unless they had already acknowledged.
+- Whichever choice a manager marks as right when posting or editing, what staff can see is the same.
+- Until you acknowledge, you're only sent your own comments and those that a manager has shared.
+
+These stop at the exports that the file lists, so a new one is only tested until it's added there. A manager can still give the answer away in their own words, and so can a colleague across the room.
+
+### Every change keeps the rules
+These hold for every change that the server can save, even by a mutation that's added later. Each is also checked as a change is saved.
+- Exactly one of a notice's choices is right. Once anyone has tried the question, its wording, its choices and its right choice stay as they are, and its notice isn't deleted.
+- An answer is saved by the person whom it names. They're a member of staff whom the notice is for, and it isn't archived.
+- An acknowledgement is only saved with the right choice, and a right first attempt always acknowledges. No first attempt or acknowledgement is changed or removed.
+- The count that marks a notice has each first attempt since its last clarification once, and no later tries. The notice is marked as soon as a third of those are wrong, and not before.
+- A clarification always clears the mark, and nothing else does. It stays as it was written, for as long as its notice exists.
+- Only managers change notices, teams and names, and only its writer or an admin edits or deletes a notice.
+- A notice, a clarification, a comment and a reply are each saved under the account that sent them. An admin's edit leaves a notice under its writer's.
+- Staff only ask about a notice that's on their board. They can't reply, share a comment, or remove one that's a colleague's or has a reply.
+
+### Replies are true to what's saved
+- A pick is accepted just when you're staff, the notice is on your board, your screen is up to date and the choice is one of its own. What's saved is the choice that you sent. Once you've acknowledged, any pick on it succeeds and changes nothing.
+- A manager whose screen is up to date can always clarify a notice that isn't archived. A post or an edit that's accepted saves what was sent, including the right choice. That a valid one is accepted is only tested.
+- Staff can open just the notices that are for them, and their board and archive list all of those and no others. Managers get every notice.
+- The mark that's sent with a notice is its own, on its screen, on both boards and in the archive.
+- The results count the saved first attempts at each choice, overall and between clarifications. They name every wrong choice that drew the most, and no other, and they name at least one if any first attempt went to a wrong choice.
+- Of the accounts that are staff and not disabled, those outstanding are just the ones whom the notice is for, and who haven't acknowledged it. Those listed as having acknowledged are just the ones who did. Handing the accounts to that code is only tested, and so are the totals on the manager's board.
+
+### Rows that another release saved
+The proofs don't cover those. A release won't start unless its counts match its answers, each answer is under its owner's id, and each count is of a round that has begun. The proofs about the roster and about clearing the mark rest on the last two.
 
 ## What's only tested
-- **Staff can't learn the right choice from the server until they pick it.** The compiler limits which functions can read it. Tests then change the right choice, a colleague's wrong pick or a colleague's comment, and compare what staff are sent. A manager can still give it away in their own words, and so can a colleague across the room.
-- Who may read which notice, who may edit one, who is outstanding, reminders, and accounts.
-- All that the page shows, including with screens that are out of date, people who act at once, lost replies and crashes.
+- That visitors are refused, and that staff are refused by the exports for managers.
+- That the whole server keeps its secrets, through every route that it has. Tests change the right choice, a colleague's wrong pick or a colleague's comment, and compare what staff are sent. For the right choice, they also send every pick after a rewording, a clarification, an archiving and a change of teams.
+- That the marks, results, rosters and totals that the server sends match a plain model, through generated picks, changes of team and role, and crashes.
+- Reminders and what they say, flags for news, due dates, removing a team, and accounts.
+- All that the page shows, including that it sends the choice that you pressed, and what happens with screens that are out of date, people who act at once, lost replies and crashes.
+
+The limits on texts, and that a question has two to six choices, are checked as each request is read.
 
 ## Finding your way
-- src/saved/ has the rows, src/state.stet the tables and the list of rules, and src/rules.stet what each rule means.
+- src/saved/ has the rows, src/state.stet the tables and the list of rules, and src/rules.stet what each rule means. src/privacy.stet has proofs and nothing that runs.
 - src/access.stet says who may see and do what. The rest of src/ exports what the screens in site/src/ call.
 - The page uses Stet's look, data table, dialogs, menus, tabs, toasts, avatars and icons. It leaves out combobox's MultiSelect, since a few teams are easier to see and tick as checkboxes. It has no tooltips or shortcuts, since staff will mostly be on phones.
 

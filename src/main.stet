@@ -35,8 +35,8 @@ claim never uses private_rows.read_as except [
 // Only the mutation that saves a try can test a choice.
 claim never uses access.is_right except [answering.pick]
 
-// The only other mutation that can read a right choice is the one that edits it, and privacy.stet
-// covers that. So no other can copy one to where staff would see it, or work it out from attempts.
+// A manager's mutation could copy a right choice to where staff would see it, or work it out from
+// the attempts. The only mutation that's listed here is `update`, and privacy.stet covers that.
 claim never uses access.right_choice except [posting.details, posting.update, results.of]
 claim never uses access.first_attempts except [results.of]
 
