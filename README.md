@@ -41,7 +41,9 @@ These hold for every change that the server can save, even by a mutation that's 
 - Staff can open just the notices that are for them, and their board and archive list all of those and no others. Managers get every notice.
 - The mark that's sent with a notice is its own, on its screen, on both boards and in the archive.
 - The results count the saved first attempts at each choice, overall and between clarifications. They name every wrong choice that drew the most, and no other, and they name at least one if any first attempt went to a wrong choice.
-- Of the accounts that are staff and not disabled, those outstanding are just the ones whom the notice is for, and who haven't acknowledged it. Those listed as having acknowledged are just the ones who did. Handing the accounts to that code is only tested, and so are the totals on the manager's board.
+- Of the accounts that are staff and not disabled, those outstanding are just the ones whom the notice is for, and who haven't acknowledged it. Those listed as having acknowledged are just the ones who did.
+
+For the roster and the manager's board, the proofs stop at the function that builds the reply. The two exports that hand it the accounts are only tested, and so are that board's totals.
 
 ### Rows that another release saved
 The proofs don't cover those. A release won't start unless its counts match its answers, each answer is under its owner's id, and each count is of a round that has begun. The proofs about the roster and about clearing the mark rest on the last two.
