@@ -92,3 +92,13 @@ test "only staff ask, and only while the notice is on the board" {
     expect asks(joined("ann"), id, "Why?") fails e and e.message.contains("archived")
   })
 }
+
+test "one person who keeps asking can't swamp a notice" {
+  play(() => {
+    ((maya, id), ann) = (posted(), joined("ann"))
+    longest = Message.of("🙋".repeat(2_000)) else panic("that's just short enough")
+    for _ in 0..50 { _ = ann.post_call(Server.discussion.ask(id, longest)) }
+    sent = maya.post_call(Server.discussion.of(id))
+    expect sent.status() == 200 and sent.body.size < 100_000
+  })
+}
