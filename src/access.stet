@@ -3,12 +3,11 @@
 import calls
 import server/backend { Tx, User }
 import server/private_rows
-import server/store
 import ./roles { Manager }
 import ./saved/answer_rows { Answer, FirstAttempt }
 import ./saved/comment_rows { Comment }
 import ./saved/notice_rows { Notice }
-import ./state { State }
+import ./state { Comments, State }
 
 // ## Notices
 
@@ -156,12 +155,7 @@ pub fn comments(db: State, user: User, id: Str) -> List<(Text, Comment)> {
 }
 
 // This isn't given the whole State, so the proofs in privacy.stet needn't look inside it.
-fn readable(
-  saved: store.Table<(Text, Text), Comment>,
-  user: User,
-  id: Str,
-  answer: Answer?,
-) -> List<(Text, Comment)> {
+fn readable(saved: Comments, user: User, id: Str, answer: Answer?) -> List<(Text, Comment)> {
   claim every (comment_id, found) in result {
     identical(saved.row((id, comment_id)), some(found)) and may_read(user, answer, found)
   }

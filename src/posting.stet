@@ -78,7 +78,15 @@ export mutation delete(
   check_untried(db, id)
   db.notices.remove(id)
   db.right_choices.remove(id)
-  for key in db.comments.all().under(id).keys() { db.comments.remove(key) }
+  for key in db.comments.all().under(id).keys() {
+    invariant every other: (Text, Text) {
+      db.comments.row(other) is none
+        or identical(db.comments.row(other), (old db).comments.row(other))
+    }
+
+    db.comments.remove(key)
+  }
+
   for key in db.read_through.all().under(id).keys() { db.read_through.remove(key) }
 }
 

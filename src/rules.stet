@@ -220,6 +220,18 @@ pub fn staff_only_ask(before: State, after: State, tx: Tx) -> Bool {
     })
 }
 
+// So a discussion only keeps growing while managers keep replying. A comment that was already
+// waiting is let be, since an earlier release had no limit.
+pub fn few_comments_wait(before: State, after: State) -> Bool {
+  after.comments.all_changes(before.comments, (key, old_comment, new_comment) => {
+    Comment { asker_id, reply, .. } = new_comment else return true
+    was_waiting = old_comment?.asker_id == asker_id and old_comment?.reply is none
+    reply is not none
+      or was_waiting
+      or after.comments.count_by(it => it.waiting, (key.0, asker_id)) <= 10
+  })
+}
+
 // The key of the tally that counts this answer. A row's owner can always read it, but a proof of a
 // total needs a function that can't panic.
 pub fn tally_key(row: Private<Answer>) -> (Text, Int) {

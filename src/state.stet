@@ -32,12 +32,23 @@ pub type State {
   // By the notice's id, and then the round.
   pub tallies: store.Table<(Text, Int), Tally> = store.Table(),
   // By the notice's id, and then the comment's.
-  pub comments: store.Table<(Text, Text), Comment> = store.Table(),
+  pub comments: Comments = store.Table(),
   // The time of the last news that someone has read, by the notice's id and then theirs.
   pub read_through: store.Table<(Text, Text), Moment> = store.Table(),
 }
 
 pub State is store.Tables
+
+pub type Comments = store.Table<(Text, Text), Comment, store.InMemory, CommentIndexes>
+
+// `waiting` has the comments with no reply, by the notice's id and then the asker's.
+pub data CommentIndexes { waiting: store.Index<(Text, Text)> }
+
+pub CommentIndexes is store.Indexes<(Text, Text), Comment> {
+  fn add_keys(edit self, key: (Text, Text), comment: Comment) {
+    if comment.reply is none { @waiting.add((key.0, comment.asker_id)) }
+  }
+}
 
 pub fn State.team_name_of(self, user_id: Str) -> TeamName? { @teams.get(try @team_of.get(user_id)) }
 
@@ -231,6 +242,12 @@ pub State is saved_state.Stored {
       rules.staff_only_ask(before, after, tx),
     )
     proved require kept_comments
+
+    kept_waiting = tx.keeps_rule(
+      "nobody has over ten comments on a notice waiting for a reply",
+      rules.few_comments_wait(before, after),
+    )
+    proved require kept_waiting
 
     // This rests on `is_valid`, so it can't use `keeps_rule`. Only tests can skip its proof.
     clears_the_mark = rules.only_clarifying_clears_the_mark(before, after)

@@ -287,3 +287,19 @@ test "staff can't ask about a notice that isn't on their board, or remove a repl
   expect broken_by("ann", db => db.comments.put(("deleted", "1"), asked)) == rule
   expect broken_by("ann", db => db.comments.remove(("tried", "replied"))) == rule
 }
+
+test "nobody has over ten comments on a notice waiting for a reply" {
+  rule = "nobody has over ten comments on a notice waiting for a reply"
+  asked = Comment { text: "Why?", asker_id: "ann", at: Moment.epoch() }
+  var before = sample()
+  for n in 1..=9 { before.comments.put(("tried", "{n}"), asked) }
+  expect broken_in(before, "ann", db => db.comments.put(("tried", "10"), asked)) is none
+  before.comments.put(("tried", "10"), asked)
+  expect broken_in(before, "ann", db => db.comments.put(("tried", "11"), asked)) == rule
+  expect broken_in(before, "ann", db => db.comments.put(("fresh", "11"), asked)) is none
+
+  // A manager can still deal with more, which an earlier release may have saved.
+  before.comments.put(("tried", "11"), asked)
+  shared = Comment { ..asked, is_shared: true }
+  expect broken_in(before, "maya", db => db.comments.put(("tried", "11"), shared)) is none
+}
