@@ -31,8 +31,17 @@ export query of(user: User, db: State, id: Text) -> Discussion {
   Discussion { held_back: db.comments.count_under(id) - threads.size, threads }
 }
 
+// Without a limit, one person could make a notice too large for anyone's board to load.
+const max_waiting = 10
+
 export mutation ask(user: User, edit db: State, edit tx: Tx, id: Text, text: Message) {
   _ = access.notice_to_ask_about(db, user, id)
+  if db.comments.count_by(it => it.waiting, (id, user.id)) >= max_waiting {
+    fail calls.invalid(
+      "You already have {max_waiting} questions waiting here. Wait for a reply, or remove one."
+    )
+  }
+
   db.comments.insert((id, tx.new_id()), Comment { text, asker_id: user.id, at: tx.now })
 }
 

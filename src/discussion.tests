@@ -4,6 +4,7 @@ import ./account { joined }
 import ./fixtures { at_closing, every_four_hours, new_manager, picks, posted }
 import ./main { play }
 import ./upkeep
+import ./posting
 
 with scenarios, test_tabs
 
@@ -100,5 +101,21 @@ test "one person who keeps asking can't swamp a notice" {
     for _ in 0..50 { _ = ann.post_call(Server.discussion.ask(id, longest)) }
     sent = maya.post_call(Server.discussion.of(id))
     expect sent.status() == 200 and sent.body.size < 100_000
+  })
+}
+
+test "the limit on asking counts only your own comments that are waiting on that notice" {
+  play(() => {
+    ((maya, id), ann) = (posted(), joined("ann"))
+    asked = List.filled_by(10, _ => asks(ann, id, "Why?"))
+    expect asks(ann, id, "When?") fails e and e.message.contains("10 questions waiting")
+    _ = asks(joined("bo"), id, "When?")
+    _ = asks(ann, maya.send(Server.posting.post(fixtures.fridge_notice())), "When?")
+
+    ann.send(Server.discussion.remove(id, asked[0], Seen.of(none)))
+    for _ in 0..20 {
+      latest = asks(ann, id, "And then?")
+      _ = maya.send(Server.discussion.reply(id, latest, Edit.of(none, some("Log it."))))
+    }
   })
 }
