@@ -1,7 +1,7 @@
 import test_tabs
-import server/scenarios { checkpoint, last_as_reply, wait }
+import server/scenarios { checkpoint, last_as_reply, set_peer, wait }
 import ./account { joined }
-import ./fixtures { at_closing, every_four_hours, first_attempts, posted }
+import ./fixtures { at_closing, every_four_hours, first_attempts, picks, posted }
 import ./main { play }
 import ./people
 
@@ -50,5 +50,20 @@ test "a reminder reaches someone who has only been invited, and gives no choice 
       "Please read it, and answer its one question:",
       "https://app.example/notices/{id}",
     ]
+  })
+}
+
+test "a reminder that's held up doesn't go to someone who has acknowledged since" {
+  play(() => {
+    ((maya, id), ann, _) = (posted(), joined("ann"), joined("bo"))
+    set_peer("smtp", :down)
+    expect maya.send(Server.reminders.send(id)) == 2
+    wait(1m)
+    expect picks(ann, id, every_four_hours)
+    since = checkpoint()
+    set_peer("smtp", :ok)
+    wait(15m)
+    expect ["ann", "bo"].map(name => Int(since.outgoing_calls("MAIL {name}@example.com").size))
+      == [0, 1]
   })
 }
