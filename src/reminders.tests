@@ -1,9 +1,12 @@
 import test_tabs
 import server/scenarios { checkpoint, last_as_reply, set_peer, wait }
-import ./account { joined }
-import ./fixtures { at_closing, every_four_hours, first_attempts, picks, posted }
+import ./account { joined, signed_in }
+import ./fixtures { at_closing, every_four_hours, first_attempts, for_teams, picks, posted }
 import ./main { play }
-import ./people
+import ./people { invited }
+import ./posting
+import ./teams
+import ./upkeep
 
 with scenarios, test_tabs
 
@@ -65,5 +68,39 @@ test "a reminder that's held up doesn't go to someone who has acknowledged since
     wait(15m)
     expect ["ann", "bo"].map(name => Int(since.outgoing_calls("MAIL {name}@example.com").size))
       == [0, 1]
+  })
+}
+
+// What can happen to Ann, or to her notice, while the mail relay is down.
+type Event = tries | acknowledges | moves | is_promoted | is_disabled | is_archived | is_reminded
+
+test "once mail is back, each person who is still outstanding gets one reminder" {
+  set_time_limit(120s)
+  events = [each(Event.all), each(Event.all)]
+  play(() => {
+    (admin, (ann, ann_id)) = (signed_in("admin"), invited("ann"))
+    kitchen = admin.send(Server.teams.add("Kitchen"))
+    admin.send(Server.teams.assign(ann_id, kitchen))
+    id = admin.send(Server.posting.post(for_teams("Knives", [kitchen])))
+    set_peer("smtp", :down)
+    expect admin.send(Server.reminders.send(id)) == 1
+    for event in events {
+      wait(61m)
+      _ = match event {
+        :tries => ann.post_call(fixtures.picking(admin, id, at_closing))
+        :acknowledges => ann.post_call(fixtures.picking(admin, id, every_four_hours))
+        :moves => admin.post_call(Server.teams.assign(ann_id, none))
+        :is_promoted => admin.post_call(Server.people.set_role(ann_id, :manager))
+        :is_disabled => admin.post_call(Server.people.set_disabled(ann_id, true))
+        :is_archived => admin.post_call(Server.upkeep.set_archived(id, true))
+        :is_reminded => admin.post_call(Server.reminders.send(id))
+      }
+    }
+
+    since = checkpoint()
+    set_peer("smtp", :ok)
+    wait(30m)
+    is_outstanding = events.all(event => event is :tries | :is_reminded)
+    expect since.outgoing_calls("MAIL ann@example.com").size == if is_outstanding { 1 } else { 0 }
   })
 }
