@@ -146,6 +146,12 @@ pub fn acknowledgements(db: State, _manager: Manager, id: Str) -> Map<Text, Mome
   times
 }
 
+// This is for a job, which has no caller, so only `reminders.deliver` may use it.
+pub fn has_acknowledged(db: State, id: Str, person_id: Str) -> Bool {
+  stored = db.answers.get((id, person_id)) else return false
+  stored.read(private_rows.read_as(stored.owner))?.acknowledgement is not none
+}
+
 // ## Comments
 
 // The comments on a notice that `user` may read, with their ids, oldest first.

@@ -17,6 +17,7 @@ import ./answering
 import ./people
 import ./posting
 import ./privacy  // so that its claims are proved
+import ./reminders
 import ./results
 import ./routes
 import ./state { database }
@@ -28,12 +29,16 @@ claim never uses private_rows.read_as except [
   access.own_answer,
   access.first_attempts,
   access.acknowledgements,
+  access.has_acknowledged,
   state.State.rules,
   state.State.invariants,
 ]
 
 // Only the mutation that saves a try can test a choice.
 claim never uses access.is_right except [answering.pick]
+
+// No export can ask whether a colleague has acknowledged, unless it has a `Manager` to pass.
+claim never uses access.has_acknowledged except [reminders.deliver]
 
 // A manager's mutation could copy a right choice to where staff would see it, or work it out from
 // the attempts. The only mutation that's listed here is `update`, and privacy.stet covers that.

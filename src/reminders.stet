@@ -29,6 +29,7 @@ Mailing is backend.Change {
       fail calls.invalid("They were emailed about this less than an hour ago.")
     }
 
+    Reminders {}.remove_for(edit tx, @notice_id)  // or an outage would pile them up
     people = roster.for_notice(db, manager, roster.current_staff(tx.members), @notice_id)
     for person in people.outstanding {
       Reminders {}.add(edit tx, @notice_id, Reminder {
@@ -58,10 +59,12 @@ pub fn deliver() {
   Reminders {}.run_calls(database, :one_peer, job => deliver_one(job.value))
 }
 
+// A mail can wait for days, so this looks again at whether it's still needed.
 fn deliver_one(reminder: Reminder) {
   notice = database.state().notices.get(reminder.notice_id) else return
   member = database.members().get(reminder.person_id) else return
-  if notice.is_archived or member.disabled { return }
+  is_outstanding = roster.is_outstanding(database.state(), reminder.notice_id, member)
+  if notice.is_archived or not is_outstanding { return }
 
   address =
     smtp.Address.parse_international(member.name) else fail jobs.give_up(error.other("bad address"))

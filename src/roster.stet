@@ -30,7 +30,11 @@ pub fn current_staff(accounts: Members) -> List<Member> {
     result.has(member) == (member.role < Role.manager.rank() and not member.disabled)
   }
 
-  accounts.list().items.filter(member => not member.disabled and not roles.is_manager(member.role))
+  accounts.list().items.filter(is_current_staff)
+}
+
+fn is_current_staff(member: Member) -> Bool {
+  not member.disabled and not roles.is_manager(member.role)
 }
 
 // An acknowledgement stays on the roster after its person has left, or has changed team or role.
@@ -68,6 +72,19 @@ pub fn for_notice(db: State, manager: Manager, staff: [Member], id: Str) -> Rost
   }
 
   roster
+}
+
+// Whether the notice's roster would list `member` as outstanding.
+pub fn is_outstanding(db: State, id: Str, member: Member) -> Bool {
+  claim result
+    == (member.role < Role.manager.rank()
+      and not member.disabled
+      and has_yet_to_acknowledge(db, id, member.id))
+
+  notice = db.notices.get(id) else return false
+  is_current_staff(member)
+    and access.is_for(notice, db.team_of.get(member.id))
+    and not access.has_acknowledged(db, id, member.id)
 }
 
 spec fn has_yet_to_acknowledge(db: State, id: Str, person_id: Str) -> Bool {
