@@ -1,5 +1,5 @@
 import test_tabs { css }
-import server/scenarios { TestClient, becomes_true }
+import server/scenarios { TestClient, becomes_true, wait }
 import ./account { joined }
 import ./fixtures { at_closing, every_four_hours, new_manager, picks, posted }
 import ./main { play }
@@ -117,5 +117,20 @@ test "the limit on asking counts only your own comments that are waiting on that
       latest = asks(ann, id, "And then?")
       _ = maya.send(Server.discussion.reply(id, latest, Edit.of(none, some("Log it."))))
     }
+  })
+}
+
+test "a reply that was written for one person isn't shown to all by a colleague's switch" {
+  play(() => {
+    ((maya, id), omar, bo) = (posted(), new_manager("omar"), joined("bo"))
+    _ = asks(joined("ann"), id, "Why so often?")
+    office = omar.open_tab("/notices/{id}")
+    office.click("Reply to ann")
+    office.type("Your reply", "The law says every four hours.")
+    maya.open_tab("/notices/{id}").click("Show to all")
+    wait(10s)
+    office.click("Send reply")
+    expect bo.send(Server.discussion.of(id)).threads[0].reply is none
+    expect office.value("Your reply") == "The law says every four hours."
   })
 }
