@@ -134,3 +134,35 @@ test "a reply that was written for one person isn't shown to all by a colleague'
     expect office.value("Your reply") == "The law says every four hours."
   })
 }
+
+test "colleagues only get a reply that a manager has seen along with Show to all" {
+  (is_correction, late) = (each(false, true), each("sharing", "replying"))
+  play(() => {
+    ((maya, id), omar, bo) = (posted(), new_manager("omar"), joined("bo"))
+    _ = asks(joined("ann"), id, "Why so often?")
+    replying = omar.open_tab("/notices/{id}")
+    replying.click("Reply to ann")
+    if is_correction {
+      replying.type("Your reply", "It's the law.")
+      for step in ["Send reply", "Edit reply to ann"] { replying.click(step) }
+    }
+
+    replying.type("Your reply", "The law says every four hours.")
+    sharing = maya.open_tab("/notices/{id}")
+    if late == "sharing" {
+      sharing.set_network(:late_request(5s))
+    } else {
+      replying.set_network(:late_request(5s))
+    }
+
+    sharing.click("Show to all")
+    replying.click("Send reply")
+    wait(20s)
+    expect not bo.post_call(Server.discussion.of(id)).contains("four hours")
+
+    // Whichever came first is saved.
+    thread = copy maya.send(Server.discussion.of(id)).threads[0]
+    expect thread.is_shared == (late == "replying")
+    expect (thread.reply?.text == "The law says every four hours.") == (late == "sharing")
+  })
+}
