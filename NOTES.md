@@ -38,6 +38,7 @@
 - Someone who is disabled, promoted or moved to another team is no longer outstanding. Their first attempt still counts, and their acknowledgement stays. Someone who has only been invited is outstanding.
 - An archived notice can be read, but not answered, clarified or asked about until it's put back. Archiving doesn't reveal the right choice.
 - What a colleague has asked could give the answer away, so you only see it once you've acknowledged, unless a manager has chosen to show it sooner. You always see your own, and its reply.
+- A reply is refused if Show to all was switched while it was being written, and Show to all is refused if the reply has changed since it was shown. Either can be sent again. Hiding always works.
 - Each person can have ten questions waiting for a reply on a notice. They can ask another once one has a reply, or is removed.
 - Each thing that's asked gets one reply, which any manager can correct. Its asker can remove it until then, and a manager can at any time.
 - A clarification doesn't undo anyone's acknowledgement. Those who had acknowledged see it flagged on their board until they open the notice, and so does someone who gets a reply.

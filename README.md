@@ -21,6 +21,7 @@ src/privacy.stet has these, for each query and mutation on the board's data that
 - A refused pick says nothing about which choice is right. An accepted one says only whether that choice is, and is saved as a try, unless they had already acknowledged.
 - Whichever choice a manager marks as right when posting or editing, what staff can see is the same.
 - Until you acknowledge, you're only sent your own comments and those that a manager has shared.
+- A manager only shares the reply that their screen says they saw, and only replies if their screen is right about whether that's shared.
 
 These stop at the exports that the file lists, so a new one is only tested until it's added there. A manager can still give the answer away in their own words, and so can a colleague across the room.
 

@@ -1,5 +1,5 @@
 // A café a few days into using the board, for tests of its figures and for screenshots.
-import calls { Edit }
+import calls { Edit, Seen }
 import time
 import server/scenarios { TestClient, wait }
 import ./discussion { asks }
@@ -46,6 +46,7 @@ pub fn busy_cafe() -> Cafe {
     Server.discussion.reply(
       allergens,
       asked,
+      Seen.of(false),
       Edit.of(none, some("Treat it as new. Our recipes change.")),
     )
   )

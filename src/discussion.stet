@@ -52,9 +52,19 @@ export mutation reply(
   edit tx: Tx,
   id: Text,
   comment_id: Text,
+  seen_shared: Seen<Bool>,
   change: Edit<Message?>,
 ) -> Message? {
+  // A reply can give the right choice away, so its writer has to know who will read it.
+  claim if succeeds {
+    db.comments.row((id, comment_id))?.is_shared == seen_shared.value
+  }
+
   var comment = access.comment(db, User.of_staff(manager), id, comment_id)
+  seen_shared.check_unchanged(
+    comment.is_shared,
+    message: "Another manager has just changed who sees this. Check your reply, and send it again.",
+  )
   text = change.over(comment.reply?.text) else fail calls.invalid("Write a reply.")
   if comment.reply?.text != text {
     comment.reply = Reply { text, writer_id: tx.user_id, at: tx.now }
@@ -64,14 +74,22 @@ export mutation reply(
   text
 }
 
+// Hiding a comment can do no harm, so that works from any screen.
 export mutation set_shared(
   manager: Manager,
   edit db: State,
   comment_id: Text,
   id: Text,
+  seen_reply: Seen<Message?>,
   is_shared: Bool,
 ) {
+  // Nobody shares a reply that they haven't read.
+  claim if succeeds and db.comments.row((id, comment_id)) is some(saved) {
+    saved.is_shared == is_shared and (not is_shared or saved.reply?.text == seen_reply.value)
+  }
+
   comment = access.comment(db, User.of_staff(manager), id, comment_id)
+  if is_shared { seen_reply.check_unchanged(comment.reply?.text) }
   db.comments.put((id, comment_id), Comment { ..comment, is_shared })
 }
 

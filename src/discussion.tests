@@ -55,10 +55,11 @@ test "staff can't reply or share, and can only remove their own comment before i
   play(() => {
     ((maya, id), ann, bo) = (posted(), joined("ann"), joined("bo"))
     (first, second) = (asks(ann, id, "Why?"), asks(ann, id, "When?"))
-    replying = Server.discussion.reply(id, first, Edit.of(none, some("Because.")))
+    replying = Server.discussion.reply(id, first, Seen.of(false), Edit.of(none, some("Because.")))
     removing = Server.discussion.remove(id, first, Seen.of(none))
     expect ann.send(replying) fails e and e.kind is :forbidden
-    expect ann.send(Server.discussion.set_shared(first, id, true)) fails e and e.kind is :forbidden
+    expect ann.send(Server.discussion.set_shared(first, id, Seen.of(none), true)) fails e
+      and e.kind is :forbidden
     expect bo.send(removing) fails e and e.kind is :not_found
     _ = picks(bo, id, every_four_hours)
     expect bo.send(removing) fails e and e.kind is :forbidden
@@ -77,9 +78,10 @@ test "a manager can't overwrite or remove a reply that they haven't seen" {
   play(() => {
     ((maya, id), omar) = (posted(), new_manager("omar"))
     asked = asks(joined("ann"), id, "The freezer too?")
-    _ = maya.send(Server.discussion.reply(id, asked, Edit.of(none, some("Yes."))))
-    expect omar.send(Server.discussion.reply(id, asked, Edit.of(none, some("No.")))) fails e
-      and e.code == "changed_elsewhere"
+    _ = maya.send(Server.discussion.reply(id, asked, Seen.of(false), Edit.of(none, some("Yes."))))
+    expect omar.send(
+      Server.discussion.reply(id, asked, Seen.of(false), Edit.of(none, some("No.")))
+    ) fails e and e.code == "changed_elsewhere"
     expect omar.send(Server.discussion.remove(id, asked, Seen.of(none))) fails e
       and e.code == "changed_elsewhere"
   })
@@ -115,7 +117,9 @@ test "the limit on asking counts only your own comments that are waiting on that
     ann.send(Server.discussion.remove(id, asked[0], Seen.of(none)))
     for _ in 0..20 {
       latest = asks(ann, id, "And then?")
-      _ = maya.send(Server.discussion.reply(id, latest, Edit.of(none, some("Log it."))))
+      _ = maya.send(
+        Server.discussion.reply(id, latest, Seen.of(false), Edit.of(none, some("Log it.")))
+      )
     }
   })
 }
@@ -132,6 +136,11 @@ test "a reply that was written for one person isn't shown to all by a colleague'
     office.click("Send reply")
     expect bo.send(Server.discussion.of(id)).threads[0].reply is none
     expect office.value("Your reply") == "The law says every four hours."
+
+    expect office.has_text(css(".thread"), "staff will read your reply before they answer")
+    office.type("Your reply", "It's the law.")
+    office.click("Send reply")
+    expect bo.send(Server.discussion.of(id)).threads[0].reply?.text == "It's the law."
   })
 }
 
@@ -164,5 +173,22 @@ test "colleagues only get a reply that a manager has seen along with Show to all
     thread = copy maya.send(Server.discussion.of(id)).threads[0]
     expect thread.is_shared == (late == "replying")
     expect (thread.reply?.text == "The law says every four hours.") == (late == "sharing")
+  })
+}
+
+test "a manager can share their own reply at once, and hide one that has changed" {
+  play(() => {
+    ((maya, id), omar, bo) = (posted(), new_manager("omar"), joined("bo"))
+    (asked, office) = (asks(joined("ann"), id, "Why?"), maya.open_tab("/notices/{id}"))
+    office.click("Reply to ann")
+    office.type("Your reply", "Law.")
+    for step in ["Send reply", "Show to all"] { office.click(step) }
+    expect bo.send(Server.discussion.of(id)).held_back == 0
+
+    correction = Edit<Message?>.of(some("Law."), some("It's the second."))
+    _ = omar.send(Server.discussion.reply(id, asked, Seen.of(true), correction))
+    wait(each(0s, 5s))
+    office.click("Show to all")
+    expect bo.send(Server.discussion.of(id)).held_back == 1
   })
 }

@@ -1,4 +1,4 @@
-import calls { Edit }
+import calls { Edit, Seen }
 import test_tabs { css }
 import server/scenarios { becomes_true, wait }
 import ./account { joined }
@@ -32,7 +32,7 @@ test "a reply is news to its asker alone, even if an earlier screen is marked as
     ((maya, id), ann, bo) = (posted(), joined("ann"), joined("bo"))
     asked = asks(ann, id, "The freezer too?")
     wait(1m)
-    _ = maya.send(Server.discussion.reply(id, asked, Edit.of(none, some("Yes."))))
+    _ = maya.send(Server.discussion.reply(id, asked, Seen.of(false), Edit.of(none, some("Yes."))))
     ann.send(Server.news.mark_read(id, ann.send(Server.board.mine())[0].posted_at))
     expect ann.open_tab("/").is_visible("New reply")
     expect not bo.open_tab("/").is_visible("New reply")

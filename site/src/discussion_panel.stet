@@ -87,18 +87,24 @@ view Said(said: SignedText) {
 
 view ReplyForm(notice_id: Text, thread: Thread, on.close) {
   var draft = Draft.of(thread.reply?.text)
+  live decision = calls.deciding_on(thread.is_shared)
 
   <form
     edits={edit @draft}
     key={thread.id}
     on.submit={
-      await Server.discussion.reply(notice_id, thread.id, form)
+      await Server.discussion.reply(notice_id, thread.id, @decision.seen, form)
       on.close()
     }
   >
     <div>
       <label>"Your reply" <textarea value={edit @draft} required autofocus></textarea></label>
     </div>
+    if thread.is_shared {
+      <p class="alert warning">
+        "This is shown to all, so staff will read your reply before they answer."
+      </p>
+    }
     <footer>
       <button class="primary">"Send reply"</button>
       <button type="button" on.click={on.close()}>"Cancel"</button>
@@ -130,13 +136,18 @@ view RemoveButton(notice_id: Text, thread: Thread) {
 view ShareSwitch(notice_id: Text, thread: Thread) {
   live is_shared =
     Server.discussion.set_shared.pending_for(thread.id)?.is_shared else thread.is_shared
+  live decision = calls.deciding_on(thread.reply?.text)
 
   <label class="share end">
     <input
       type="checkbox"
       role="switch"
       checked={@is_shared}
-      on.change={Server.discussion.set_shared(thread.id, notice_id, checked)}
+      on.change={
+        // allow(unchecked-edit): a changed reply mustn't stop anyone from hiding it.
+        seen = if checked { @decision.seen } else { calls.Seen.of(thread.reply?.text) }
+        Server.discussion.set_shared(thread.id, notice_id, seen, checked)
+      }
     />
     "Show to all"
   </label>
