@@ -1,5 +1,5 @@
 import test_tabs { css, open_tab }
-import server/scenarios { TestClient, anonymous, checkpoint }
+import server/scenarios { TestClient, anonymous, checkpoint, wait }
 import ./account { address_of, mailed_code, signed_in }
 import ./main { play }
 import ./people
@@ -77,5 +77,18 @@ test "a manager makes a team, invites someone into it, and undoes it all"
     office.type("ann's team", "No team")
     for step in ["Remove Kitchen", "Manage ann", "Withdraw invitation"] { office.click(step) }
     expect office.count(css(".teams li")) == 0 and not office.has_text(css("table"), "ann@")
+  })
+}
+
+test "a late Invite again doesn't give back a role that was taken away" with scenarios, test_tabs {
+  play(() => {
+    admin = signed_in("admin")
+    admin.send(Server.people.invite("ann", address_of("ann"), :manager, none))
+    office = invited("ines", :admin).0.open_tab("/people")
+    office.set_network(:late_request(5s))
+    for step in ["Manage ann", "Invite again"] { office.click(step) }
+    admin.send(Server.people.set_role(id_of(admin, "ann"), :staff))
+    wait(20s)
+    expect admin.send(Server.people.list()).first_where(it => it.name == "ann")?.role == :staff
   })
 }
