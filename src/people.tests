@@ -5,6 +5,7 @@ import ./main { play }
 import ./people
 import ./reset
 import ./roles { Role }
+import ./teams
 
 // Returns someone whom the admin has invited, and their account's id.
 pub fn invited(name: Str, role: Role = :staff) -> (TestClient, Text) {
@@ -90,5 +91,38 @@ test "a late Invite again doesn't give back a role that was taken away" with sce
     admin.send(Server.people.set_role(id_of(admin, "ann"), :staff))
     wait(20s)
     expect admin.send(Server.people.list()).first_where(it => it.name == "ann")?.role == :staff
+  })
+}
+
+// What an admin can do to an invitation while it's on a colleague's screen.
+type Event = nothing | renamed | moved | promoted | disabled | withdrawn
+
+test "Invite again sends a link, and changes nothing on the list of people"
+    with scenarios, test_tabs {
+  event = each(Event.all)
+  play(() => {
+    admin = signed_in("admin")
+    admin.send(Server.people.invite("ann", address_of("ann"), :staff, none))
+    (id, office) = (id_of(admin, "ann"), invited("ines", :admin).0.open_tab("/people"))
+    office.set_network(:late_request(10s))
+    for step in ["Manage ann", "Invite again"] { office.click(step) }
+    match event {
+      :nothing => {}
+      :renamed => admin.send(Server.people.invite("Anne", address_of("ann"), :staff, none))
+      :moved => admin.send(Server.teams.assign(id, admin.send(Server.teams.add("Bar"))))
+      :promoted => admin.send(Server.people.set_role(id, :manager))
+      :disabled => admin.send(Server.people.set_disabled(id, true))
+      :withdrawn => admin.send(Server.people.withdraw(id))
+    }
+
+    wait(5s)
+    (before, since) = (admin.send(Server.people.list()), checkpoint())
+    wait(30s)
+    expect admin.send(Server.people.list()) == before
+    if event is :disabled | :withdrawn {
+      expect since.outgoing_calls("MAIL").is_empty()
+    } else {
+      anonymous().send(Server.reset.set_password(mailed_code("ann", since), "a-password"))
+    }
   })
 }
