@@ -4,6 +4,7 @@
 //
 // Nothing here sets a password or an address, since whoever can do that can sign in as anyone, and
 // read what's private to them. People choose their own passwords, by a link that's mailed to them.
+import calls
 import fields
 import server/backend { After, Tx }
 import server/members
@@ -81,6 +82,21 @@ Invitation is backend.Change {
     members.set_role(edit tx, member.id, @role.rank(), members.as_staff(manager), database)
     db.names.put(member.id, @name)
     teams.place(edit db, member.id, @team_id)
+  }
+}
+
+// Mails a new link, and leaves their name, role and team as they are now.
+export mutation invite_again(_: Manager, id: Text) -> After<NewLink, ()> {
+  account_mail.check_can_send()
+  After(NewLink { id })
+}
+
+data NewLink { id: Text }
+
+NewLink is backend.Change {
+  fn save(self, manager: Manager, edit _db: State, edit tx: Tx) {
+    member = tx.members.get(@id) else fail calls.not_found("That invitation has been withdrawn.")
+    _ = password_reset.invite(edit tx, member.name, members.as_staff(manager), database)
   }
 }
 

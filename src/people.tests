@@ -126,3 +126,15 @@ test "Invite again sends a link, and changes nothing on the list of people"
     }
   })
 }
+
+test "a manager can't send a new link to someone who has joined, or who outranks them"
+    with scenarios {
+  play(() => {
+    (admin, (maya, _), (_, ann_id)) =
+      (signed_in("admin"), invited("maya", :manager), invited("ann"))
+    admin.send(Server.people.invite("ines", address_of("ines"), :admin, none))
+    expect maya.post_call(Server.people.invite_again(ann_id)).status() == 409
+    expect maya.send(Server.people.invite_again(id_of(admin, "ines"))) fails e
+      and e.kind is :forbidden
+  })
+}

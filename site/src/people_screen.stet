@@ -95,7 +95,7 @@ view PersonMenu(person: Person, is_admin: Bool) {
   }
 
   fn invite_again() {
-    await Server.people.invite(person.name, person.email, person.role, person.team_id)
+    await Server.people.invite_again(person.id)
     toasts.show("A new link is on its way to {person.email}.")
   }
 
