@@ -102,3 +102,17 @@ test "a corrected copy is a new notice, and leaves the first as it was" {
     expect maya.send(Server.posting.details(id)) == fridge_notice()
   })
 }
+
+test "a notice can still be posted after a team that it had ticked is removed" {
+  play(() => {
+    maya = new_manager("maya")
+    kitchen = maya.send(Server.teams.add("Kitchen"))
+    tab = maya.open_tab("/new")
+    fill_in(tab)
+    for step in ["Choice 2 is right", "Kitchen"] { tab.click(step) }
+    maya.send(Server.teams.remove(kitchen))
+    wait(5s)
+    for step in [css(".teams input"), "Post notice"] { tab.click(step) }
+    expect maya.send(Server.board.mine()).map(card => card.audience) == ["Everyone"]
+  })
+}
