@@ -116,3 +116,23 @@ test "a notice can still be posted after a team that it had ticked is removed" {
     expect maya.send(Server.board.mine()).map(card => card.audience) == ["Everyone"]
   })
 }
+
+test "each form saves just the teams that it shows as ticked, whichever team has gone" {
+  (screen, removed) = (each("new", "copy", "edit"), each(0..3))
+  play(() => {
+    ((maya, id), names) = (posted(), ["Bar", "Floor", "Kitchen"])
+    team_ids = names.map(name => maya.send(Server.teams.add(name)))
+    tab = maya.open_tab(if screen == "new" { "/new" } else { "/notices/{id}/{screen}" })
+    fill_in(tab)
+    for step in ["Choice 1 is right", "Bar", "Floor"] { tab.click(step) }
+    maya.send(Server.teams.remove(team_ids[removed]))
+    wait(5s)
+
+    // A tick never goes by itself, since a notice with none is for everyone.
+    expect tab.count(css(".teams input:checked")) == 2
+    if removed < 2 { tab.click("A team that was removed") }
+    tab.click(if screen == "edit" { "Save" } else { "Post notice" })
+    expect maya.send(Server.posting.details(shown_id(tab))).addressing.team_ids
+      == team_ids[..2].filter(team_id => team_id != team_ids[removed])
+  })
+}
