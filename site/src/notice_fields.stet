@@ -78,11 +78,16 @@ view ChoiceFields(edit details: Draft<Details>) {
 }
 
 view AddressingFields(edit addressing: Draft<Addressing>, all_teams: List<Team>) {
+  // These stay until they're unticked, since dropping one could send the notice to everyone.
+  live removed_teams = @addressing.team_ids
+    .filter(ticked => not all_teams.any(team => team.id == ticked.text()))
+    .map(ticked => Team { id: ticked.text(), name: "A team that was removed" })
+
   <fieldset class="card stack" aria-labelledby="audience-heading">
     <hgroup>
       <h2 id="audience-heading">"Who it's for"</h2>
       <p>
-        if all_teams.is_empty() {
+        if all_teams.is_empty() and @removed_teams.is_empty() {
           "It goes to all staff. To post to just some of them, add teams under People."
         } else {
           "It goes to all staff, unless you tick some teams."
@@ -90,7 +95,7 @@ view AddressingFields(edit addressing: Draft<Addressing>, all_teams: List<Team>)
       </p>
     </hgroup>
     <div class="row teams">
-      for team in all_teams {
+      for team in all_teams + @removed_teams {
         <label>
           <input type="checkbox" value={team.id} checked={edit @addressing.team_ids}/>{team.name}
         </label>
