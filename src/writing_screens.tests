@@ -1,7 +1,7 @@
 // Writing and editing a notice, through the page.
 import test_tabs { BrowserTab, css }
 import server/scenarios { becomes_true, wait }
-import ./account { joined }
+import ./account { joined, sign_in_by_form }
 import ./fixtures { at_closing, fridge_notice, new_manager, picks, posted }
 import ./main { play }
 import ./teams
@@ -134,5 +134,22 @@ test "each form saves just the teams that it shows as ticked, whichever team has
     tab.click(if screen == "edit" { "Save" } else { "Post notice" })
     expect maya.send(Server.posting.details(shown_id(tab))).addressing.team_ids
       == team_ids[..2].filter(team_id => team_id != team_ids[removed])
+  })
+}
+
+test "a manager who signs out leaves no right choice on the device" {
+  screen = each("new", "copy", "edit")
+  play(() => {
+    (maya, id) = posted()
+    tab = maya.open_tab(if screen == "new" { "/new" } else { "/notices/{id}/{screen}" })
+    fill_in(tab)
+    tab.click("Choice 1 is right")
+    wait(5s)
+    for step in ["Your account", "Sign out"] { tab.click(step) }
+
+    // A test can only list what's stored for whoever is signed in, though a person could read it
+    // all.
+    sign_in_by_form(tab, "maya", "a-password")
+    for area in test_tabs.TabStorageArea.all { expect tab.stored_keys(area).is_empty() }
   })
 }
