@@ -147,8 +147,7 @@ test "a manager who signs out leaves no right choice on the device" {
     wait(5s)
     for step in ["Your account", "Sign out"] { tab.click(step) }
 
-    // A test can only list what's stored for whoever is signed in, though a person could read it
-    // all.
+    // A test can only list what's stored for whoever is signed in.
     sign_in_by_form(tab, "maya", "a-password")
     for area in test_tabs.TabStorageArea.all { expect tab.stored_keys(area).is_empty() }
   })

@@ -12,8 +12,8 @@ import ./reset_screens
 import ./sign_in { SignInForm }
 import ./writing_screens
 
-// The page's settings, which an ordinary app leaves as they are.
-const config = site.Config {}
+// A manager's draft has a right choice, and staff may be next to use the device.
+const config = site.Config { erase_unsent_at_sign_out: true }
 
 // This takes a screen's place if there's no such address, or if a query that the screen awaits is
 // refused.
