@@ -90,3 +90,20 @@ test "a due date can be moved after the question is tried, but not into the past
     expect maya.send(Server.posting.details(id)) == due_on("Bins", "2027-03-09")
   })
 }
+
+test "two choices that a page would draw alike are refused" {
+  play(() => {
+    maya = new_manager("maya")
+    var typed = fridge_notice()
+    typed.wording.choices[1].text = "In the café"
+    for text in ["In the  café", "In the\u{a0}café", "In\tthe café", "In the cafe\u{301}"] {
+      typed.wording.choices[2].text = text
+      expect maya.send(Server.posting.post(typed)) fails e and e.message.contains("are the same")
+    }
+
+    for text in ["In the cafe", "In thecafé"] {
+      typed.wording.choices[2].text = text
+      _ = maya.send(Server.posting.post(typed))
+    }
+  })
+}
