@@ -30,6 +30,7 @@
 
 ## Other rules
 - A notice's title and text are fixed along with its question, so that what people acknowledged stays as it was. From then on it can be archived, but not deleted.
+- A question's choices have to differ by more than capitals or spacing.
 - An answer is refused, and isn't counted, if the notice was edited or clarified after the person's screen showed it.
 - A notice is for everyone, or for some teams. Each person is in one team at most, and gets its open notices as soon as they join it, even the old ones.
 - A notice's teams and due date can be changed at any time. A new due date can't be in the past, and an overdue notice can still be acknowledged.

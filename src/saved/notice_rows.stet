@@ -48,9 +48,12 @@ pub fn Notice.version(self) -> Version { Version { wording: @wording, round: @ro
 
 // Whether two choices would look alike to a reader, or share an id.
 pub fn Wording.repeats_a_choice(self) -> Bool {
-  texts = Set.of(@choices.map(choice => unicode.lower(unicode.trim(choice.text))))
+  texts = Set.of(@choices.map(choice => as_read(choice.text)))
   shares_an_id = @choices.any(choice => @choices.count(other => other.id == choice.id) > 1)
   texts.size < @choices.size or shares_an_id
 }
+
+// A page draws any run of spaces as one. `unicode.name_key` would take "Maße" for "Masse".
+fn as_read(text: Str) -> Text { unicode.nfc(unicode.lower(unicode.words(unicode.trim(text)).join(" "))) }
 
 pub fn Wording.has_choice(self, id: Int) -> Bool { @choices.any(choice => choice.id == id) }
