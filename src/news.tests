@@ -6,6 +6,7 @@ import ./board
 import ./discussion { asks }
 import ./fixtures { clarifying, every_four_hours, picks, posted }
 import ./main { play }
+import ./upkeep
 
 with scenarios, test_tabs
 
@@ -36,5 +37,15 @@ test "a reply is news to its asker alone, even if an earlier screen is marked as
     ann.send(Server.news.mark_read(id, ann.send(Server.board.mine())[0].posted_at))
     expect ann.open_tab("/").is_visible("New reply")
     expect not bo.open_tab("/").is_visible("New reply")
+  })
+}
+
+test "a reply is still flagged once its notice is archived" {
+  play(() => {
+    ((maya, id), ann) = (posted(), joined("ann"))
+    asked = asks(ann, id, "The freezer too?")
+    _ = maya.send(Server.discussion.reply(id, asked, Seen.of(false), Edit.of(none, some("Yes."))))
+    maya.send(Server.upkeep.set_archived(id, true))
+    expect ann.open_tab("/archive").is_visible("New reply")
   })
 }
