@@ -49,3 +49,23 @@ test "a reply is still flagged once its notice is archived" {
     expect ann.open_tab("/archive").is_visible("New reply")
   })
 }
+
+test "each kind of news is flagged wherever its notice is listed, until that's opened" {
+  (kind, list) = (each(Kind.all), each("Board", "Archive"))
+  play(() => {
+    ((maya, id), ann) = (posted(), joined("ann"))
+    (asked, _) = (asks(ann, id, "The freezer too?"), picks(ann, id, every_four_hours))
+    replying = Server.discussion.reply(id, asked, Seen.of(false), Edit.of(none, some("Yes.")))
+    match kind {
+      :clarification => maya.send(clarifying(maya, id))
+      :reply => _ = maya.send(replying)
+    }
+
+    maya.send(Server.upkeep.set_archived(id, list == "Archive"))
+    tab = ann.open_tab("/account")
+    tab.click(list)
+    expect tab.is_visible("New {kind.name}")
+    for step in ["Fridge checks", list] { tab.click(step) }
+    expect not tab.is_visible("New {kind.name}")
+  })
+}
