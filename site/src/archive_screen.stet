@@ -4,6 +4,7 @@ import extra/data_table
 import ../../src/account
 import ../../src/board
 import ./layout { Shell }
+import ./parts { NewsBadge }
 
 view ArchiveScreen() at "/archive" in Shell {
   live me = await Server.account.me()
@@ -30,7 +31,10 @@ view ArchiveScreen() at "/archive" in Shell {
     >
       view cell(card, field) {
         match field {
-          "title" => <a class="row-link" href="/notices/{card.id}">{card.title}</a>
+          "title" => <span class="row">
+            <a class="row-link" href="/notices/{card.id}">{card.title}</a>
+            <NewsBadge unread={card.unread}/>
+          </span>
           "posted_at" => "{locale.moment_date(card.posted_at)}"
           "acknowledged_at" => "{card.acknowledged_at.map(at => locale.moment_date(at)) else "No"}"
           else => "{@table.cell_text(card, field)}"

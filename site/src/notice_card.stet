@@ -2,7 +2,7 @@
 import icons { Icon }
 import locale
 import ../../src/board { Card, Progress }
-import ./parts { Byline, DueBadge, UnclearBadge }
+import ./parts { Byline, DueBadge, NewsBadge, UnclearBadge }
 
 // A card that `is_done` takes less room, and leaves out its due date.
 pub view NoticeCard(card: Card, is_done: Bool, waiting: Int = 0, children: view()) {
@@ -22,7 +22,7 @@ pub view NoticeCard(card: Card, is_done: Bool, waiting: Int = 0, children: view(
       } else if card.is_clarified and card.unread is none {
         <span class="badge">"Clarified"</span>
       }
-      if card.unread is some(kind) { <span class="badge primary">"New {kind.name}"</span> }
+      <NewsBadge unread={card.unread}/>
       if waiting > 0 { <span class="badge primary">"{waiting} to reply to"</span> }
       if not is_done { <DueBadge due={card.due}/> }
     </div>

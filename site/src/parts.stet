@@ -3,6 +3,7 @@ import icons { Icon }
 import locale
 import time
 import widgets/relative_time { RelativeTime }
+import ../../src/news
 
 // Due dates go by the reader's own calendar.
 var today = locale.local_date(Clock.now())
@@ -32,4 +33,8 @@ pub view Byline(name: Str, at: Moment) {
 
 pub view UnclearBadge() {
   <span class="badge warning"><Icon name={icons.triangle_alert}/>"Unclear"</span>
+}
+
+pub view NewsBadge(unread: news.Kind?) {
+  if unread is some(kind) { <span class="badge primary">"New {kind.name}"</span> }
 }
