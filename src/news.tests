@@ -1,6 +1,6 @@
 import calls { Edit, Seen }
 import test_tabs { css }
-import server/scenarios { becomes_true, wait }
+import server/scenarios { becomes_true, move_clock, wait }
 import ./account { joined }
 import ./board
 import ./discussion { asks }
@@ -67,5 +67,15 @@ test "each kind of news is flagged wherever its notice is listed, until that's o
     expect tab.is_visible("New {kind.name}")
     for step in ["Fridge checks", list] { tab.click(step) }
     expect not tab.is_visible("New {kind.name}")
+  })
+}
+
+test "a clarification is news even if it's saved at the same time as the acknowledgement" {
+  play(() => {
+    ((maya, id), ann) = (posted(), joined("ann"))
+    _ = picks(ann, id, every_four_hours)
+    move_clock(-30s)  // The store's time stands still until the clock has caught up.
+    maya.send(clarifying(maya, id))
+    expect ann.send(Server.board.mine())[0].unread == :clarification
   })
 }
