@@ -1,10 +1,11 @@
 import calls { Edit, Seen }
+import tasks
 import test_tabs { css }
 import server/scenarios { becomes_true, move_clock, wait }
 import ./account { joined }
 import ./board
 import ./discussion { asks }
-import ./fixtures { clarifying, every_four_hours, picks, posted }
+import ./fixtures { clarifying, every_four_hours, picking, picks, posted }
 import ./main { play }
 import ./upkeep
 
@@ -77,5 +78,23 @@ test "a clarification is news even if it's saved at the same time as the acknowl
     move_clock(-30s)  // The store's time stands still until the clock has caught up.
     maya.send(clarifying(maya, id))
     expect ann.send(Server.board.mine())[0].unread == :clarification
+  })
+}
+
+test "whoever answers as a clarification is added has to read it, or gets it as news" {
+  play(() => {
+    ((maya, id), ann, bo) = (posted(), joined("ann"), joined("bo"))
+    right_pick = picking(ann, id, every_four_hours)
+    racing = [
+      ann.new_call(right_pick),
+      bo.new_call(right_pick),
+      maya.new_call(clarifying(maya, id)),
+    ]
+    move_clock(each(0s, -30s))
+    _ = simulate(only: [], () => tasks.map_index(3, i => racing[i].send()))
+    for person in [ann, bo] {
+      card = copy person.send(Server.board.mine())[0]
+      expect card.is_clarified and (card.acknowledged_at is none) == (card.unread is none)
+    }
   })
 }
