@@ -14,9 +14,10 @@ pub fn unread(db: State, user: User, id: Str, notice: Notice) -> News? {
   var found = access.own_comments(db, user, id)
     .filter_map(comment => comment.reply.map(reply => News { kind: :reply, at: reply.at }))
 
+  // If the times are equal, either may have come first, and a needless flag does less harm.
   if access.own_answer(db, user, id)?.acknowledgement is some(acknowledgement)
       and notice.clarifications.last() is some(added)
-      and added.at > acknowledgement.at {
+      and added.at >= acknowledgement.at {
     found.push(News { kind: :clarification, at: added.at })
   }
 
