@@ -72,3 +72,12 @@ test "a notice becomes overdue on a screen that's left open past midnight" {
     expect tab.is_visible("Was due Mar 1")
   })
 }
+
+test "of two notices from one day, the one that has waited longer comes first" {
+  play(() => {
+    (maya, _) = posted()
+    wait(1h)
+    _ = maya.send(Server.posting.post(fixtures.fridge_notice(title: "Bins")))
+    expect joined("ann").open_tab("/").texts(css(".to-do h3")) == ["Fridge checks", "Bins"]
+  })
+}
