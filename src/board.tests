@@ -81,3 +81,18 @@ test "of two notices from one day, the one that has waited longer comes first" {
     expect joined("ann").open_tab("/").texts(css(".to-do h3")) == ["Fridge checks", "Bins"]
   })
 }
+
+test "notices to acknowledge go by their due dates, and then in the order they were posted" {
+  deadlines = ["2027-03-08", "2027-03-09", "none"]
+  chosen = [each(deadlines), each(deadlines), each(deadlines)]
+  play(() => {
+    maya = new_manager("maya")
+    titles = List.filled_by(3, i => "{chosen[i]} {i}")  // These sort as their notices should.
+    for i, title in titles {
+      _ = maya.send(Server.posting.post(due_on(title, chosen[i])))
+      wait(10h)
+    }
+
+    expect joined("ann").open_tab("/").texts(css(".to-do h3")) == titles.sorted()
+  })
+}
