@@ -42,8 +42,8 @@ view StaffBoard(cards: List<Card>) {
 }
 
 // Those with a due date come first, and then those that have waited longest.
-fn urgency(card: Card) -> (Bool, time.Date) {
-  (card.due is none, card.due else time.date(card.posted_at))
+fn urgency(card: Card) -> (Bool, time.Date, Moment) {
+  (card.due is none, card.due else time.date(card.posted_at), card.posted_at)
 }
 
 view Cards(heading: Str, cards: List<Card>, ...ul) {
