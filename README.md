@@ -40,6 +40,8 @@ These hold for every change that the server can save, even by a mutation that's 
 - A pick is accepted just when you're staff, the notice is on your board, your screen is up to date and the choice is one of its own. What's saved is the choice that you sent. Once you've acknowledged, any pick on it succeeds and changes nothing.
 - A manager whose screen is up to date can always clarify a notice that isn't archived. A post or an edit that's accepted saves what was sent, including the right choice. That a valid one is accepted is only tested.
 - Staff can open just the notices that are for them, and their board and archive list all of those and no others. Managers get every notice.
+- A notice's screen is sent all of its clarifications. It, the board and the archive say that you've acknowledged just when you have.
+- A comment is accepted, and saved as written, just when you're staff, the notice is on your board and fewer than ten of yours are waiting there.
 - The mark that's sent with a notice is its own, on its screen, on both boards and in the archive.
 - The results count the saved first attempts at each choice, overall and between clarifications. They name every wrong choice that drew the most, and no other, and they name at least one if any first attempt went to a wrong choice.
 - Of the accounts that are staff and not disabled, those outstanding are just the ones whom the notice is for, and who haven't acknowledged it. Those listed as having acknowledged are just the ones who did.

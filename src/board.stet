@@ -57,10 +57,13 @@ export query overview(manager: Manager, request: Request) -> Overview {
   database.read(request, db => summarize(db, manager, staff))
 }
 
-// Nobody is shown another team's notice, and nobody misses one of their own.
+// Nobody is shown another team's notice, and nobody misses one of their own, or is wrongly told
+// that they've acknowledged it.
 spec fn lists_just(listed: [Card], db: State, user: User, place: Place) -> Bool {
   (every card in listed {
-    belongs_in(db, user, place, card.id) and shows_its_mark(db, card)
+    belongs_in(db, user, place, card.id)
+      and shows_its_mark(db, card)
+      and card.acknowledged_at == db.acknowledged_at(card.id, user.id)
   })
     and every id: Text {
       if belongs_in(db, user, place, id) {
@@ -94,7 +97,7 @@ fn cards(db: State, user: User, place: Place) -> List<Card> {
 }
 
 fn card_for(db: State, user: User, id: Str, notice: Notice) -> Card {
-  claim result.id == id
+  claim result.id == id and result.acknowledged_at == db.acknowledged_at(id, user.id)
   claim if identical(db.notices.row(id), some(notice)) { shows_its_mark(db, result) }
 
   Card {

@@ -3,7 +3,7 @@ import calls { Edit, Seen }
 import server/backend { Tx, User }
 import ./access
 import ./reading { SignedText, signed }
-import ./roles { Manager }
+import ./roles { Manager, Role }
 import ./saved/comment_rows { Comment, Reply }
 import ./saved/notice_rows { Message }
 import ./state { State }
@@ -35,6 +35,18 @@ export query of(user: User, db: State, id: Text) -> Discussion {
 const max_waiting = 10
 
 export mutation ask(user: User, edit db: State, edit tx: Tx, id: Text, text: Message) {
+  claim succeeds
+    == (user.role < Role.manager.rank()
+      and (old db).is_addressed_to(id, user.id)
+      and (old db).notices.row(id)?.is_archived == false
+      and (old db).comments.count_by(it => it.waiting, (id, user.id)) < 10)
+  claim if succeeds {
+    any comment_id: Text {
+      (old db).comments.row((id, comment_id)) is none
+        and db.comments.row((id, comment_id))?.text == text
+    }
+  }
+
   _ = access.notice_to_ask_about(db, user, id)
   if db.comments.count_by(it => it.waiting, (id, user.id)) >= max_waiting {
     fail calls.invalid(

@@ -54,6 +54,13 @@ export mutation update(
 ) -> Details {
   claim if succeeds { result.are_saved(db, id) }
 
+  // Without this, part of an edit could be dropped from both the reply and what's saved.
+  claim if succeeds {
+    every sent: (Details, Details) {
+      if identical(change, Edit.of(sent.0, sent.1)) { result == sent.1 }
+    }
+  }
+
   (notice, saved) = (access.notice_to_rewrite(db, manager, tx, id), saved_details(db, manager, id))
   typed = change.over(saved)
   check_addressing(db, typed.addressing, saved.addressing.due, tx.now)

@@ -43,6 +43,16 @@ export query open(user: User, db: State, id: Text) -> ShownNotice {
     db.notices.row(id) is some(saved) and result.version.is_that_of(saved)
   }
 
+  // A clarification clears the mark, so it has to reach everyone who reads the notice.
+  claim if succeeds and db.notices.row(id) is some(saved) {
+    result.clarifications.map(shown => shown.text) == saved.clarifications.map(added => added.text)
+  }
+
+  // Nobody is told that they've acknowledged unless the roster has it too.
+  claim if succeeds {
+    result.acknowledgement == db.answer(id, user.id)?.acknowledgement
+  }
+
   notice = access.notice(db, user, id)
   answer = access.own_answer(db, user, id)
   may_edit = access.may_rewrite(user.id, user.role, notice)

@@ -54,6 +54,8 @@ pub fn Wording.repeats_a_choice(self) -> Bool {
 }
 
 // A page draws any run of spaces as one. `unicode.name_key` would take "Maße" for "Masse".
-fn as_read(text: Str) -> Text { unicode.nfc(unicode.lower(unicode.words(unicode.trim(text)).join(" "))) }
+fn as_read(text: Str) -> Text {
+  unicode.nfc(unicode.lower(unicode.words(unicode.trim(text)).join(" ")))
+}
 
 pub fn Wording.has_choice(self, id: Int) -> Bool { @choices.any(choice => choice.id == id) }
