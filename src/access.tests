@@ -5,12 +5,13 @@ import server/two_worlds
 import ./account { joined, signed_in }
 import ./discussion { asks }
 import ./fixtures {
-  at_closing, at_opening, clarifying, every_four_hours, for_teams, fridge_notice, new_manager,
-  picking, picks, posted,
+  at_closing, at_opening, clarifying, every_four_hours, fridge_notice, new_manager, picking, picks,
+  posted,
 }
 import ./main { play }
 import ./people { invited }
 import ./posting { Details }
+import ./saved/notice_rows { Message }
 import ./state { TeamName }
 import ./teams
 import ./upkeep
@@ -28,13 +29,14 @@ test "each route keeps users apart" with scenarios {
 test "only managers can tell what a member's email address is" with scenarios {
   set_time_limit(5m)
   two_worlds.run(play, worlds => {
-    (admin, (bo, _)) = (signed_in("admin"), invited("bo"))
+    (admin, (bo, _), (_, id)) = (signed_in("admin"), invited("bo"), posted())
     _ = worlds.secretly_either(
       owner: admin,
       outsiders: [bo, anonymous()],
       () => admin.post_call(Server.people.invite("Ann", "ann@example.com", :staff, none)),
       () => admin.post_call(Server.people.invite("Ann", "amy@example.com", :staff, none)),
     )
+    expect not picks(bo, id, at_opening)
   })
 }
 
@@ -103,6 +105,23 @@ test "staff can't tell what a colleague picked" with scenarios {
   })
 }
 
+// The counts aren't private rows, so nothing else would stop a new export from showing them.
+test "while a notice isn't marked, staff can't tell whether a colleague was right" with scenarios {
+  set_time_limit(5m)
+  two_worlds.run(play, worlds => {
+    ((_, id), ann, bo) = (posted(), joined("ann"), joined("bo"))
+    fixtures.first_attempts(id, ["cy", "di", "ed", "flo", "gus"], every_four_hours)
+    (right, wrong) = (picking(bo, id, every_four_hours), picking(bo, id, at_closing))
+    _ = worlds.secretly_either(
+      owner: bo,
+      outsiders: [ann],
+      () => bo.post_call(right),
+      () => bo.post_call(wrong),
+    )
+    expect not picks(ann, id, at_opening)
+  })
+}
+
 test "a colleague can't pass on the right choice by asking about it" with scenarios {
   set_time_limit(5m)
   two_worlds.run(play, worlds => {
@@ -138,10 +157,15 @@ fn set_up_users(name: Str) -> Customer {
 
   team = manager.send(Server.teams.add(TeamName.of("{name}s") else panic("that's short enough")))
   manager.send(Server.teams.assign(user_id, team))
-  posting = Server.posting.post(for_teams("Knives", [team]))
+  var typed = fixtures.due_on("Knives", "2099-01-01")
+  typed.addressing.team_ids = [team]
+  posting = Server.posting.post(typed)
   (current, past) = (manager.send(posting), manager.send(posting))
   manager.send(Server.upkeep.set_archived(past, true))
-  _ = (picks(user, current, at_closing), asks(user, current, "Why?"))
+  (_, asked) = (picks(user, current, at_closing), asks(user, current, "Why?"))
+  reply = Edit<Message?>.of(none, some("Because."))
+  _ = manager.send(Server.discussion.reply(current, asked, Seen.of(false), reply))
+  _ = asks(user, current, "How?")
   user.send(Server.discussion.remove(current, asks(user, current, "When?"), Seen.of(none)))
 
   Customer {
