@@ -21,7 +21,6 @@ src/privacy.stet has these, for each query and mutation on the board's data that
 - A refused pick says nothing about which choice is right. An accepted one says only whether that choice is, and is saved as a try, unless they had already acknowledged.
 - Whichever choice a manager marks as right when posting or editing, what staff can see is the same.
 - Until you acknowledge, you're only sent your own comments and those that a manager has shared.
-- A manager only shares the reply that their screen says they saw, and only replies if their screen is right about whether that's shared.
 
 These stop at the exports that the file lists, so a new one is only tested until it's added there. A manager can still give the answer away in their own words, and so can a colleague across the room.
 
@@ -34,7 +33,7 @@ These hold for every change that the server can save, even by a mutation that's 
 - A clarification always clears the mark, and nothing else does. It stays as it was written, for as long as its notice exists.
 - Only managers change notices, teams and names, and only its writer or an admin edits or deletes a notice.
 - A notice, a clarification, a comment and a reply are each saved under the account that sent them. An admin's edit leaves a notice under its writer's.
-- Staff only ask about a notice that's on their board. They can't reply, share a comment, or remove one that's a colleague's or has a reply. Nor can they add one while ten of theirs on that notice are waiting for a reply.
+- Staff only ask about a notice that's on their board. They can't reply, share a comment, or remove one that's a colleague's or has a reply. Nor can they add one while ten of theirs on that notice are waiting for a reply. The index that counts those is only tested.
 
 ### Replies are true to what's saved
 - A pick is accepted just when you're staff, the notice is on your board, your screen is up to date and the choice is one of its own. What's saved is the choice that you sent. Once you've acknowledged, any pick on it succeeds and changes nothing.
@@ -42,6 +41,7 @@ These hold for every change that the server can save, even by a mutation that's 
 - Staff can open just the notices that are for them, and their board and archive list all of those and no others. Managers get every notice.
 - A notice's screen is sent all of its clarifications. It, the board and the archive say that you've acknowledged just when you have.
 - A comment is accepted, and saved as written, just when you're staff, the notice is on your board and fewer than ten of yours are waiting there.
+- Show to all is only accepted from a screen that has the comment's current reply, and a reply from one that's right about whether it's shown to all. That those are otherwise accepted is only tested.
 - The mark that's sent with a notice is its own, on its screen, on both boards and in the archive.
 - The results count the saved first attempts at each choice, overall and between clarifications. They name every wrong choice that drew the most, and no other, and they name at least one if any first attempt went to a wrong choice.
 - Of the accounts that are staff and not disabled, those outstanding are just the ones whom the notice is for, and who haven't acknowledged it. Those listed as having acknowledged are just the ones who did.
@@ -53,9 +53,10 @@ The proofs don't cover those. A release won't start unless its counts match its 
 
 ## What's only tested
 - That visitors are refused, and that staff are refused by the exports for managers.
-- That the whole server keeps its secrets, through every route that it has. Tests change the right choice, a colleague's wrong pick or a colleague's comment, and compare what staff are sent. For the right choice, they also send every pick after a rewording, a clarification, an archiving and a change of teams.
+- That the whole server keeps its secrets, through every route that it has. Tests change the right choice, a colleague's pick or a colleague's comment, and compare what staff are sent. For the right choice, they also send every pick after a rewording, a clarification, an archiving and a change of teams.
 - That the marks, results, rosters and totals that the server sends match a plain model, through generated picks, changes of team and role, and crashes.
-- Reminders and what they say, flags for news, due dates, removing a team, and accounts.
+- Reminders, who gets them and what they say, flags for news, due dates, removing a team, and accounts.
+- That a manager's drafts are erased from the device when they sign out.
 - All that the page shows, including that it sends the choice that you pressed, and what happens with screens that are out of date, people who act at once, lost replies and crashes.
 
 The limits on texts, and that a question has two to six choices, are checked as each request is read.
