@@ -1,23 +1,18 @@
 # Notes
 
 ## Open questions
-- **Should one wrong answer be enough to mark a notice unclear?** The brief gives no minimum, so there's none. If the very first attempt is wrong, that's 1 of 1, and the notice is marked.
-- **Can a clarified notice become unclear again?** Here it can. A clarification starts a new count, which has only the first attempts made after it. So after 20 right answers and a clarification, one wrong answer marks the notice, though that's 1 of 21 overall. It could also need a third overall, but then a clarification that misleads would be noticed later, or never.
-- **Is "the manager" the writer, or any manager?** Here any manager may look after any notice, so that nothing waits for someone's day off. Only its writer or an admin may edit or delete it. An admin's edit stays under the writer's name, with no sign of it.
-- **Should staff see the unclear mark?** Here they do. It doesn't say which choice is right, but if only one colleague has answered, it shows that they were wrong. It could be shown to managers alone.
-- **Should someone who was a manager answer the notices from that time?** Here they're asked like anyone else, even on a notice that they wrote. They may have seen the right choice, and their first attempt still counts. They could be let off those notices instead.
-- **Should names have to differ?** Here they needn't, since two people can share one. So a manager can take a colleague's name and appear to write as them, and two staff with one name look alike on a roster. Nor can anyone correct a staff member's name once they've joined.
-- **Should archiving wait for a clarification?** Here an unclear notice can be archived. It keeps its mark, but no longer shows as needing a manager.
-- **Do managers share devices with staff?** This assumes so, and erases a half-written notice at sign-out, since it has a right choice. If they never do, drafts could be kept (`erase_unsent_at_sign_out` in site/src/app.stet).
-- **Is ten waiting questions enough?** The brief has no limit, but with none, one person could stop every board from loading. Managers have no limit on what they add, so they're trusted not to do that.
+None.
 
 ## Rules that always hold
 
 ### Who may do what
 - **Visitors** can only sign in. Nobody joins without an invitation.
 - **Staff** read the notices that are for them, answer their questions, and ask about them underneath. They never see results, or a colleague's answers.
-- **Managers** read every notice and its results. They post, clarify, reply, remind and archive, and they invite staff and put them in teams. They can see the right choice, so they never answer.
+- **Managers** read every notice and its results. They post, clarify, reply, remind and archive, and they invite staff, correct their names and put them in teams. Any of them may look after any notice, but only its writer may edit or delete it. They can see the right choice, so they never answer.
 - **Admins** are managers who also give out roles, and who may edit or delete another's notice.
+- Nothing that staff are sent depends on whether a colleague has tried, or was right. So only managers see the unclear mark.
+- What someone has asked is shown to all only because a manager switched on Show to all for it.
+- Staff can't rename anyone, and a manager's or an admin's name is changed only by that person.
 
 ### Questions and answers
 - Only a manager can post or change a notice, and nobody can post, clarify, ask or reply under someone else's account.
@@ -29,12 +24,13 @@
 
 ### Unclear notices
 - Only each person's first attempt counts, however many times they try.
-- A notice is marked unclear as soon as a third or more of its first attempts are wrong, and never otherwise. Once it has a clarification, that counts only those made since the last one.
-- It stays marked until a manager adds a clarification, however many right answers follow.
+- A notice becomes unclear just when a third or more of all its first attempts are wrong, and at the same time so are a third or more of those since its last clarification, of which there must be at least one. There's no minimum, so 1 of 1 marks a new notice.
+- It stays marked until a manager adds a clarification, however many right answers follow. So does one that an earlier release marked.
 - A clarification is never changed or taken back, for as long as its notice exists.
 
 ## Other rules
 - A notice's title and text are fixed along with its question, so that what people acknowledged stays as it was. From then on it can be archived, but not deleted.
+- An admin's edit stays under the writer's name.
 - A question's choices have to differ by more than capitals or spacing.
 - An answer is refused, and isn't counted, if the notice was edited or clarified after the person's screen showed it.
 - A notice is for everyone, or for some teams. Each person is in one team at most, and gets its open notices as soon as they join it, even the old ones.
@@ -43,12 +39,14 @@
 - A team can only be removed while no person or notice uses it. A form that had it ticked shows it as removed, and can't be saved until it's unticked.
 - Managers see who has acknowledged, and totals of first attempts, but no list of who picked what. With few answers they could work it out, so answers aren't anonymous.
 - Someone who is disabled, promoted or moved to another team is no longer outstanding. Their first attempt still counts, and their acknowledgement stays. Someone who has only been invited is outstanding.
+- A former manager answers like anyone else, even on a notice that they wrote, and their first attempt counts.
+- An unclear notice may be archived. It keeps its mark, but no longer shows as needing a manager.
 - An archived notice can be read, but not answered, clarified or asked about until it's put back. Archiving doesn't reveal the right choice.
 - What a colleague has asked could give the answer away, so you only see it once you've acknowledged, unless a manager has chosen to show it sooner. You always see your own, and its reply.
 - A reply is refused if Show to all was switched while it was being written, and Show to all is refused if the reply has changed since it was shown. Either can be sent again. Hiding always works.
-- Each person can have ten questions waiting for a reply on a notice. They can ask another once one has a reply, or is removed.
+- Each person can have ten questions waiting for a reply on a notice. They can ask another once one has a reply, or is removed. Managers have no quota.
 - Each thing that's asked gets one reply, which any manager can correct. Its asker can remove it until then, and a manager can at any time.
 - A clarification doesn't undo anyone's acknowledgement. Those who had acknowledged see it flagged on their board, or in the archive, until they open the notice, and so does someone who gets a reply. Flags go by the server's clock, so one can be missed just after that's put back.
 - A half-written notice is kept on its writer's device until they sign out, their session expires or someone else signs in there.
 - Posting sends no email. A manager can email a notice's outstanding people, once an hour at most. If mail is held up, only those who are still outstanding get it, and only once.
-- Managers can change their own name. Staff keep the one that they were invited by, so that none can appear on a roster as another.
+- A manager can correct the name of any member of staff, whether they've joined or not. The new name shows wherever the old one did, and their answers, team and sign-in stay as they were. Names needn't differ.
