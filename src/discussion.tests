@@ -14,6 +14,14 @@ pub fn asks(person: TestClient, id: Str, text: Message) -> Text {
   person.send(Server.discussion.of(id)).threads.last()?.id else panic("it was just added")
 }
 
+// Adds a reply or corrects it, from a screen that's up to date.
+pub fn replies(manager: TestClient, id: Str, comment_id: Str, text: Message) {
+  threads = manager.send(Server.discussion.of(id)).threads
+  thread = threads.first_where(it => it.id == comment_id) else panic("it's been removed")
+  change = Edit<Message?>.of(thread.reply?.text, some(text))
+  _ = manager.send(Server.discussion.reply(id, comment_id, Seen.of(thread.is_shared), change))
+}
+
 test "staff ask underneath, and a manager replies" {
   play(() => {
     (maya, id) = posted()

@@ -1,12 +1,13 @@
 import calls { Edit, Seen }
 import tasks
 import test_tabs { css }
-import server/scenarios { becomes_true, move_clock, wait }
+import server/scenarios { TestClient, becomes_true, move_clock, wait }
 import ./account { joined }
 import ./board
-import ./discussion { asks }
+import ./discussion { asks, replies }
 import ./fixtures { clarifying, every_four_hours, picking, picks, posted }
 import ./main { play }
+import ./saved/notice_rows { Message }
 import ./upkeep
 
 with scenarios, test_tabs
@@ -97,4 +98,30 @@ test "whoever answers as a clarification is added has to read it, or gets it as 
       expect card.is_clarified and (card.acknowledged_at is none) == (card.unread is none)
     }
   })
+}
+
+test "a second piece of news is flagged after the clock is put back" {
+  kind = each(Kind.all)
+  play(() => {
+    ((maya, id), ann) = (posted(), joined("ann"))
+    (asked, _) = (asks(ann, id, "The freezer too?"), picks(ann, id, every_four_hours))
+    tell(maya, kind, id, asked, "Just the fridge.")
+    move_clock(-30s)
+    tab = ann.open_tab("/notices/{id}")
+    tab.click("Board")
+    expect not tab.is_visible("New {kind.name}")
+
+    tell(maya, kind, id, asked, "The freezer too.")
+    wait(5s)
+    expect tab.is_visible("New {kind.name}")
+    for step in ["Fridge checks", "Board"] { tab.click(step) }
+    expect not tab.is_visible("New {kind.name}")
+  })
+}
+
+fn tell(manager: TestClient, kind: Kind, id: Str, asked: Str, text: Message) {
+  match kind {
+    :clarification => manager.send(clarifying(manager, id, text: text))
+    :reply => replies(manager, id, asked, text)
+  }
 }
