@@ -1,7 +1,7 @@
 import calls { Edit, Seen }
 import tasks
 import test_tabs { css }
-import server/scenarios { TestClient, becomes_true, move_clock, wait }
+import server/scenarios { TestClient, becomes_true, kill, move_clock, start, wait }
 import ./account { joined }
 import ./board
 import ./discussion { asks, replies }
@@ -124,4 +124,91 @@ fn tell(manager: TestClient, kind: Kind, id: Str, asked: Str, text: Message) {
     :clarification => manager.send(clarifying(manager, id, text: text))
     :reply => replies(manager, id, asked, text)
   }
+}
+
+// What can happen on a notice where Ann has asked twice.
+type Question = first | second
+type Event = acknowledge | clarify | reply(Question) | remove(Question) | open | crash
+
+// The store's time stands still through a small step back, and follows a large one.
+table Jump | by: Duration {
+  steady   | 0s
+  back     | -30s
+  far_back | -2h
+  forward  | 2h
+}
+
+type History = List<(Jump, Event)> where it.size <= 16
+
+// A plain model of NOTES.md, which has no clock. `unopened` is oldest first.
+data Model {
+  has_acknowledged: Bool = false,
+  removed: List<Question> = [],
+  unopened: List<Event> = [],
+}
+
+fn Model.follow(edit self, event: Event) {
+  match event {
+    :acknowledge => @has_acknowledged = true
+    :clarify => if @has_acknowledged { @unopened.push(event) }
+    :reply(_) => @unopened.push(event)
+    :remove(question) => {
+      @removed.push(question)
+      @unopened.retain(it => it != :reply(question))
+    }
+    :open => @unopened.clear()
+    :crash => {}
+  }
+}
+
+fn Model.flag(self) -> Kind? {
+  latest = try @unopened.last()
+  if latest is :clarify { Kind.clarification } else { Kind.reply }
+}
+
+fn play_out(history: [(Jump, Event)]) {
+  play(() => {
+    ((maya, id), ann) = (posted(), joined("ann"))
+    asked = Question.all.map(_ => asks(ann, id, "Why?"))
+    var model = Model {}
+    for i, (jump, event) in history {
+      if event is :reply(question) | :remove(question) and model.removed.has(question) { continue }
+      move_clock(jump.by)
+      match event {
+        :acknowledge => _ = picks(ann, id, every_four_hours)
+        :clarify => maya.send(clarifying(maya, id))
+        :reply(question) => replies(maya, id, asked[Int(question)], "For reason {i}.")
+        :remove(question) => removes(maya, id, asked[Int(question)])
+        :open => ann.open_tab("/notices/{id}").close()
+        :crash => {
+          kill()
+          start([])
+        }
+      }
+
+      model.follow(event)
+      expect ann.send(Server.board.mine())[0].unread == model.flag()
+    }
+  })
+}
+
+fn removes(manager: TestClient, id: Str, asked: Str) {
+  thread = manager.send(Server.discussion.of(id)).threads.first_where(it => it.id == asked)
+  manager.send(Server.discussion.remove(id, asked, Seen.of(thread?.reply?.text)))
+}
+
+test "the flag is that of the latest news that's unopened, whatever the clock does" (
+  history: History,
+) {
+  set_time_limit(120s)
+  play_out(history)
+}
+
+test "a jump of the clock at any point neither hides news nor invents it" {
+  set_time_limit(120s)
+  events: List<Event> = [
+    :clarify, :acknowledge, :clarify, :open, :reply(:first), :open, :reply(:first), :clarify,
+  ]
+  (jump, at) = (each(Jump.back, Jump.far_back), each(1..events.size))
+  play_out(List.filled_by(events.size, i => (if i == at { jump } else { Jump.steady }, events[i])))
 }
