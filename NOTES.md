@@ -46,7 +46,7 @@ None.
 - A reply is refused if Show to all was switched while it was being written, and Show to all is refused if the reply has changed since it was shown. Either can be sent again. Hiding always works.
 - Each person can have ten questions waiting for a reply on a notice. They can ask another once one has a reply, or is removed. Managers have no quota.
 - Each thing that's asked gets one reply, which any manager can correct. Its asker can remove it until then, and a manager can at any time.
-- A clarification doesn't undo anyone's acknowledgement. Those who had acknowledged see it flagged on their board, or in the archive, until they open the notice, and so does someone who gets a reply. Flags go by the server's clock, so one can be missed just after that's put back.
+- A clarification doesn't undo anyone's acknowledgement. Those who had acknowledged see it flagged on their board, or in the archive, until they open the notice, and so does someone who gets a new or corrected reply. That holds whatever the server's clock does. If there's both, the flag names the later one.
 - A half-written notice is kept on its writer's device until they sign out, their session expires or someone else signs in there.
 - Posting sends no email. A manager can email a notice's outstanding people, once an hour at most. If mail is held up, only those who are still outstanding get it, and only once.
 - A manager can correct the name of any member of staff, whether they've joined or not. The new name shows wherever the old one did, and their answers, team and sign-in stay as they were. Names needn't differ.

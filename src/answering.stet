@@ -39,7 +39,7 @@ export mutation pick(
       and db.answer(id, user.id) is some(answer)
       and answer.first.choice == (was?.first.choice else choice)
       and if result {
-        answer.acknowledgement == Acknowledgement { choice, at: tx.now }
+        answer.acknowledgement == Acknowledgement { choice, at: tx.now, round: seen.value.round }
       } else {
         answer.acknowledgement is none and answer.wrong_choices.has(choice)
       }
@@ -62,7 +62,7 @@ export mutation pick(
   if earlier is none { count(edit db, answer.first) }
 
   if is_right {
-    answer.acknowledgement = Acknowledgement { choice, at: tx.now }
+    answer.acknowledgement = Acknowledgement { choice, at: tx.now, round: notice.round() }
   } else if not answer.wrong_choices.has(choice) {
     answer.wrong_choices.push(choice)
   }

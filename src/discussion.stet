@@ -79,7 +79,7 @@ export mutation reply(
   )
   text = change.over(comment.reply?.text) else fail calls.invalid("Write a reply.")
   if comment.reply?.text != text {
-    comment.reply = Reply { text, writer_id: tx.user_id, at: tx.now }
+    comment.reply = Reply { id: tx.new_id(), text, writer_id: tx.user_id, at: tx.now }
     db.comments.put((id, comment_id), comment)
   }
 

@@ -9,6 +9,7 @@ import ./fixtures { clarifying, every_four_hours, picking, picks, posted }
 import ./main { play }
 import ./saved/notice_rows { Message }
 import ./upkeep
+import ./reading
 
 with scenarios, test_tabs
 
@@ -34,9 +35,11 @@ test "a reply is news to its asker alone, even if an earlier screen is marked as
   play(() => {
     ((maya, id), ann, bo) = (posted(), joined("ann"), joined("bo"))
     asked = asks(ann, id, "The freezer too?")
-    wait(1m)
-    _ = maya.send(Server.discussion.reply(id, asked, Seen.of(false), Edit.of(none, some("Yes."))))
-    ann.send(Server.news.mark_read(id, ann.send(Server.board.mine())[0].posted_at))
+    replies(maya, id, asked, "No.")
+    shown = ann.send(Server.reading.open(id)).unread else panic("that reply is news")
+    move_clock(each(1m, -30s, -2h))
+    replies(maya, id, asked, "Yes.")
+    ann.send(Server.news.mark_read(id, shown.stamp))
     expect ann.open_tab("/").is_visible("New reply")
     expect not bo.open_tab("/").is_visible("New reply")
   })

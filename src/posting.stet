@@ -94,6 +94,7 @@ export mutation delete(
     db.comments.remove(key)
   }
 
+  for key in db.last_read.all().under(id).keys() { db.last_read.remove(key) }
   for key in db.read_through.all().under(id).keys() { db.read_through.remove(key) }
 }
 

@@ -11,6 +11,7 @@ import ./news
 import ./posting { Details }
 import ./reading
 import ./roles { Manager, Role }
+import ./saved/news_rows { Stamp }
 import ./saved/notice_rows { Message, Version }
 import ./state { State }
 
@@ -114,7 +115,7 @@ pub fn marking_read_tells_nothing(
   user: User,
   tx: Tx,
   id: Text,
-  through: Moment,
+  through: Stamp,
 ) -> ProofOnly<Bool> fails nothing {
   proved require look_alike(one, other, user)
   claim result

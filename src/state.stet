@@ -10,6 +10,7 @@ import ./roles { Role }
 import ./rules
 import ./saved/answer_rows { Answer, FirstAttempt }
 import ./saved/comment_rows { Comment }
+import ./saved/news_rows { Stamp }
 import ./saved/notice_rows { Notice }
 import ./saved/tally_rows { Tally }
 
@@ -33,7 +34,9 @@ pub type State {
   pub tallies: store.Table<(Text, Int), Tally> = store.Table(),
   // By the notice's id, and then the comment's.
   pub comments: Comments = store.Table(),
-  // The time of the last news that someone has read, by the notice's id and then theirs.
+  // The last news that someone has read, by the notice's id and then theirs.
+  pub last_read: store.Table<(Text, Text), Stamp> = store.Table(),
+  // What an earlier release saved in place of `last_read`, which was only that news's time.
   pub read_through: store.Table<(Text, Text), Moment> = store.Table(),
 }
 
@@ -147,6 +150,7 @@ pub State is saved_state.Stored {
       answers: _,
       tallies: _,
       comments: _,
+      last_read: _,
       read_through: _,
     } = after
 

@@ -31,7 +31,7 @@ view StaffView(notice: ShownNotice, talk: Discussion) {
   task mark_news_read {
     restart on notice.unread
 
-    if notice.unread is some(latest) { Server.news.mark_read(notice.id, latest.at) }
+    if notice.unread is some(latest) { Server.news.mark_read(notice.id, latest.stamp) }
   }
 
   <div class="reading stack">

@@ -2,7 +2,8 @@
 // notice's own question.
 import ./notice_rows { Message }
 
-pub data Reply { text: Message, writer_id: Text, at: Moment }
+// `id` orders it among its asker's news (see news_rows.stet), so a correction gets a new one.
+pub data Reply { id: Text = "", text: Message, writer_id: Text, at: Moment }
 
 // `is_shared` means that a manager lets staff see it before they've acknowledged the notice.
 pub data Comment {

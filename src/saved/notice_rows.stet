@@ -22,7 +22,8 @@ pub data Wording { title: Title, body: Body, prompt: Prompt, choices: Choices }
 // everyone.
 pub data Addressing { team_ids: List<Text> = [], due: time.Date? = none }
 
-pub data Clarification { text: Message, writer_id: Text, at: Moment }
+// `id` orders it among a reader's news (see news_rows.stet).
+pub data Clarification { id: Text = "", text: Message, writer_id: Text, at: Moment }
 
 pub data Notice {
   wording: Wording,
