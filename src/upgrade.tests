@@ -1,0 +1,51 @@
+// Opens a data folder that the release with layout 0002 saved, in this scene:
+// - Maya posted the fridge notice. Ann, Bo, Cy and 17 others were right first time.
+// - She clarified it, and Di was wrong, which marked it at 1 of 21.
+// - Ann and Cy each asked about it, and got a reply. Only Ann opened it after that.
+// - Maya put Ann in Kitchen, and posted "Knives" for Kitchen, Bar and Kitchen.
+import gzip
+import test_tabs
+import server/scenarios { TestClient, move_clock, wait }
+import ./account { signed_in }
+import ./board
+import ./discussion { replies }
+import ./fixtures { clarifying }
+import ./main { play_on }
+import ./news
+
+with scenarios, test_tabs
+
+const old_data = embed "old_data/"
+
+// The scene gets Maya, and the ids of the fridge notice and of "Knives".
+fn play_upgraded(scene: fn(TestClient, Text, Text)) {
+  paths: List<Text> = old_data.map(((name, _)) => "data/{name.replace(".gz", "")}")
+  contents = old_data.map(((_, packed)) => gzip.decompress(packed, max_output: 1_000_000))
+  play_on(List.filled_by(paths.size, i => (paths[i][..], contents[i][..])), () => {
+    wait(48h)  // Each scene uses the same idempotency keys, so the saved ones have to expire.
+    maya = signed_in("maya")
+    [knives, fridge] = maya.send(Server.board.mine()) else panic("it has two notices")
+    scene(maya, fridge.id, knives.id)
+  })
+}
+
+fn flag(reader: TestClient, id: Str) -> news.Kind? {
+  reader.send(Server.board.mine()).first_where(card => card.id == id)?.unread
+}
+
+test "old news stays read or unread, and what follows it is flagged whatever the clock does" {
+  play_upgraded((maya, id, _) => {
+    (ann, bo, cy) = (signed_in("ann"), signed_in("bo"), signed_in("cy"))
+    expect flag(ann, id) is none and flag(bo, id) == :clarification and flag(cy, id) == :reply
+    for person in [bo, cy] {
+      person.open_tab("/notices/{id}").close()
+      expect flag(person, id) is none
+    }
+
+    move_clock(each(1m, -72h))
+    replies(maya, id, ann.send(Server.discussion.of(id)).threads[0].id, "No.")
+    expect flag(ann, id) == :reply
+    maya.send(clarifying(maya, id))
+    for person in [ann, bo, cy] { expect flag(person, id) == :clarification }
+  })
+}
