@@ -1,7 +1,7 @@
 import server/scenarios { kill, start, wait }
 import ./account { joined, signed_in }
 import ./board
-import ./fixtures { at_closing, due_on, fridge_notice, new_manager, picks, posted }
+import ./fixtures { at_closing, due_on, for_teams, fridge_notice, new_manager, picks, posted }
 import ./main { play }
 
 with scenarios
@@ -105,5 +105,22 @@ test "two choices that a page would draw alike are refused" {
       typed.wording.choices[2].text = text
       _ = maya.send(Server.posting.post(typed))
     }
+  })
+}
+
+test "a post or an edit that names a team twice is refused, and saves nothing" {
+  play(() => {
+    maya = new_manager("maya")
+    (kitchen, bar) = (maya.send(Server.teams.add("Kitchen")), maya.send(Server.teams.add("Bar")))
+    (once, twice) = (for_teams("Knives", [kitchen, bar]), for_teams("Ice", [kitchen, bar, kitchen]))
+    refusal = "A team is listed more than once. List each one just once."
+    expect maya.send(Server.posting.post(twice)) fails e and e.message == refusal
+    expect maya.send(Server.board.mine()).is_empty()
+
+    id = maya.send(Server.posting.post(once))
+    expect maya.send(Server.posting.update(id, Edit.of(once, twice))) fails e
+      and e.message == refusal
+    expect maya.send(Server.posting.details(id)) == once
+    expect maya.send(Server.board.mine()).map(card => card.audience) == ["Bar, Kitchen"]
   })
 }
