@@ -55,6 +55,15 @@ pub fn only_writers_rewrite(before: State, after: State, tx: Tx) -> Bool {
       }))
 }
 
+// A list that hasn't changed is let be, since an earlier release allowed repeats.
+pub fn teams_are_listed_once(before: State, after: State) -> Bool {
+  after.notices.all_new_values(
+    before.notices,
+    notice => notice.addressing.team_ids,
+    ids => Set.of(ids).size == ids.size,
+  )
+}
+
 // Two choices that shared an id would both be right. Either table can break this, so both are
 // looked at.
 pub fn one_choice_is_right(before: State, after: State) -> Bool {

@@ -190,6 +190,10 @@ pub State is saved_state.Stored {
     )
     proved require kept_rewriting
 
+    kept_teams =
+      tx.keeps_rule("a notice lists each team once", rules.teams_are_listed_once(before, after))
+    proved require kept_teams
+
     kept_right_choices = tx.keeps_rule(
       "one of a question's choices is right",
       rules.one_choice_is_right(before, after),

@@ -130,6 +130,16 @@ test "only its writer or an admin can edit or delete a notice" {
   }
 }
 
+test "a notice lists each team once" {
+  expect broken_by_notice("maya", "fresh", notice => {
+    notice.addressing.team_ids = ["bar", "kitchen"]
+  }) is none
+
+  expect broken_by_notice("maya", "fresh", notice => {
+    notice.addressing.team_ids = ["bar", "kitchen", "bar"]
+  }) == "a notice lists each team once"
+}
+
 test "one of a question's choices is right" {
   rule = "one of a question's choices is right"
   expect broken_by("maya", db => db.right_choices.put("fresh", Private("maya", 9))) == rule
