@@ -34,6 +34,7 @@ None.
 - A question's choices have to differ by more than capitals or spacing.
 - An answer is refused, and isn't counted, if the notice was edited or clarified after the person's screen showed it.
 - A notice is for everyone, or for some teams. Each person is in one team at most, and gets its open notices as soon as they join it, even the old ones.
+- A post or an edit that names a team twice is refused. If an earlier release saved one, it's shown with each team once.
 - A notice's teams and due date can be changed at any time. A new due date can't be in the past, and an overdue notice can still be acknowledged.
 - Staff see what they have to acknowledge by its due date, and otherwise oldest first.
 - A team can only be removed while no person or notice uses it. A form that had it ticked shows it as removed, and can't be saved until it's unticked.

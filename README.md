@@ -26,6 +26,7 @@ These stop at the exports that the file lists, so a new one is only tested until
 
 ### Every change keeps the rules
 These hold for every change that the server can save, even by a mutation that's added later. Each is also checked as a change is saved.
+- A notice is never given a list of teams that names one twice.
 - Exactly one of a notice's choices is right. Once anyone has tried the question, its wording, its choices and its right choice stay as they are, and its notice isn't deleted.
 - An answer is saved by the person whom it names. They're a member of staff whom the notice is for, and it isn't archived.
 - An acknowledgement is only saved with the right choice, and a right first attempt always acknowledges. No first attempt or acknowledgement is changed or removed.

@@ -109,6 +109,10 @@ fn check_untried(db: State, id: Str) {
 // A due date that has passed may be kept, but not chosen. The server doesn't know the writer's time
 // zone, so it goes by the last one on Earth.
 fn check_addressing(db: State, typed: Addressing, saved_due: time.Date?, now: Moment) {
+  if Set.of(typed.team_ids).size != typed.team_ids.size {
+    fail calls.invalid("A team is listed more than once. List each one just once.")
+  }
+
   for id in typed.team_ids { _ = teams.name_of(db, id) }
   if typed.due != saved_due and typed.due is some(due) and due < time.date(now - 12h) {
     fail calls.invalid("That date has already passed.")
@@ -120,7 +124,7 @@ fn saved_details(db: State, manager: Manager, id: Str) -> Details {
   Details {
     wording: notice.wording,
     right_choice: access.right_choice(db, manager, id),
-    addressing: notice.addressing,
+    addressing: Addressing { ..notice.addressing, team_ids: notice.teams() },
   }
 }
 

@@ -60,7 +60,7 @@ pub fn name_of(db: State, id: Str) -> TeamName {
 
 // Whom a notice is for, in words.
 pub fn audience(db: State, notice: Notice) -> Text {
-  names = notice.addressing.team_ids.filter_map(id => db.teams.get(id))
+  names = notice.teams().filter_map(id => db.teams.get(id))
   if names.is_empty() { "Everyone" } else { names.sorted().join(", ") }
 }
 

@@ -12,6 +12,7 @@ import ./discussion { replies }
 import ./fixtures { clarifying }
 import ./main { play_on }
 import ./news
+import ./reading
 
 with scenarios, test_tabs
 
@@ -47,5 +48,18 @@ test "old news stays read or unread, and what follows it is flagged whatever the
     expect flag(ann, id) == :reply
     maya.send(clarifying(maya, id))
     for person in [ann, bo, cy] { expect flag(person, id) == :clarification }
+  })
+}
+
+test "a team that was saved twice is shown once, and its notice can still be edited or copied" {
+  (screen, button) = each(("edit", "Save"), ("copy", "Post notice"))
+  play_upgraded((maya, _, id) => {
+    ann = signed_in("ann")
+    expect ann.send(Server.reading.open(id)).audience == "Bar, Kitchen"
+    tab = maya.open_tab("/notices/{id}/{screen}")
+    tab.type("Title", "Sharp knives")
+    tab.click(button)
+    card = copy ann.send(Server.board.mine())[0]
+    expect card.title == "Sharp knives" and card.audience == "Bar, Kitchen"
   })
 }

@@ -47,6 +47,9 @@ pub fn Notice.round(self) -> Int { @clarifications.size }
 
 pub fn Notice.version(self) -> Version { Version { wording: @wording, round: @round() } }
 
+// The ids of its teams, without the repeats that an earlier release could save.
+pub fn Notice.teams(self) -> List<Text> { Set.of(@addressing.team_ids).into_list() }
+
 // Whether two choices would look alike to a reader, or share an id.
 pub fn Wording.repeats_a_choice(self) -> Bool {
   texts = Set.of(@choices.map(choice => as_read(choice.text)))
