@@ -30,7 +30,7 @@ These hold for every change that the server can save, even by a mutation that's 
 - Exactly one of a notice's choices is right. Once anyone has tried the question, its wording, its choices and its right choice stay as they are, and its notice isn't deleted.
 - An answer is saved by the person whom it names. They're a member of staff whom the notice is for, and it isn't archived.
 - An acknowledgement is only saved with the right choice, and a right first attempt always acknowledges. No first attempt or acknowledgement is changed or removed.
-- The count that marks a notice has each first attempt since its last clarification once, and no later tries. The notice is marked as soon as a third of those are wrong, and not before.
+- The counts that mark a notice have each first attempt once, and no later tries. The notice is marked as soon as a third are wrong, both of them all and of those since its last clarification, and not before.
 - A clarification always clears the mark, and nothing else does. It stays as it was written, for as long as its notice exists.
 - Only managers change notices, teams and names, and only its writer or an admin edits or deletes a notice.
 - A notice, a clarification, a comment and a reply are each saved under the account that sent them. An admin's edit leaves a notice under its writer's.

@@ -72,7 +72,8 @@ export mutation pick(
 }
 
 fn count(edit db: State, first: FirstAttempt) {
-  var tally = db.tallies.get((first.notice_id, first.round)) else Tally {}
-  tally.count(first.is_wrong)
-  db.tallies.put((first.notice_id, first.round), tally)
+  key = (first.notice_id, first.round)
+  var tally = db.tallies.get(key) else Tally {}
+  tally.count(first.is_wrong, db.tallies.all().under(first.notice_id).before(key).values())
+  db.tallies.put(key, tally)
 }

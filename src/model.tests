@@ -35,8 +35,14 @@ data Person {
   has_acknowledged: Bool = false,
 }
 
-// The notice is for the kitchen. `were_wrong` has the first attempts since its last clarification.
-data Model { people: List<Person>, were_wrong: List<Bool> = [], is_archived: Bool = false }
+// The notice is for the kitchen. `were_wrong` has all of its first attempts, and `clarified_after`
+// is how many of those came before its last clarification.
+data Model {
+  people: List<Person>,
+  were_wrong: List<Bool> = [],
+  clarified_after: Int = 0,
+  is_archived: Bool = false,
+}
 
 // Returns whether they've acknowledged the notice, or none if they may not answer it.
 fn Model.pick(edit self, who: Who, choice: Int) -> Bool? {
@@ -52,8 +58,9 @@ fn Model.pick(edit self, who: Who, choice: Int) -> Bool? {
 }
 
 fn Model.is_unclear(self) -> Bool {
-  for made in 1..=@were_wrong.size {
-    if @were_wrong[..made].count(it => it) >= made.ceil_div(3) { return true }
+  for made in @clarified_after + 1..=@were_wrong.size {
+    (all, since) = (@were_wrong[..made], @were_wrong[@clarified_after..made])
+    if [all, since].all(part => part.count(it => it) >= part.size.ceil_div(3)) { return true }
   }
 
   false
@@ -75,7 +82,7 @@ fn Shop.act(self, edit model: Model, action: Action) {
     :pick_rightly(who) => @pick(edit model, who, every_four_hours)
     :clarify if model.is_archived => { expect @admin.send(clarifying(@admin, @id)) fails _ }
     :clarify => {
-      model.were_wrong.clear()
+      model.clarified_after = model.were_wrong.size
       @admin.send(clarifying(@admin, @id))
     }
     :archive_or_put_back => {

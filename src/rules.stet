@@ -157,10 +157,15 @@ pub fn counted_in_current_round(before: State, after: State) -> Bool {
   })
 }
 
+// That's a third of the round's first attempts, and also of all the notice's.
 pub fn unclear_at_a_third(before: State, after: State) -> Bool {
-  after.tallies.all_changes(before.tallies, (_, old_tally, new_tally) => {
+  after.tallies.all_changes(before.tallies, (key, old_tally, new_tally) => {
     tally = new_tally else return false
-    is_a_third = tally.wrong > 0 and tally.wrong * 3 >= tally.first_attempts
+    earlier = before.tallies.all().under(key.0).before(key).values()
+    all_wrong = tally.wrong + earlier.sum(it => it.wrong)
+    all_attempts = tally.first_attempts + earlier.sum(it => it.first_attempts)
+    is_a_third =
+      tally.wrong > 0 and tally.wrong * 3 >= tally.first_attempts and all_wrong * 3 >= all_attempts
     tally.is_unclear == (is_a_third or old_tally?.is_unclear == true)
   })
 }

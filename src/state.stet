@@ -236,7 +236,7 @@ pub State is saved_state.Stored {
     proved require kept_rounds
 
     kept_marks = tx.keeps_rule(
-      "a third wrong marks a round unclear, for good",
+      "a third wrong, both in a round and overall, marks it unclear for good",
       rules.unclear_at_a_third(before, after),
     )
     proved require kept_marks

@@ -240,13 +240,38 @@ fn cy_is_wrong(tally: Tally) -> Text? {
   })
 }
 
-test "a third wrong marks a round unclear, for good" {
-  rule = "a third wrong marks a round unclear, for good"
+test "a third wrong, both in a round and overall, marks it unclear for good" {
+  rule = "a third wrong, both in a round and overall, marks it unclear for good"
   a_quarter = Tally { first_attempts: 4, wrong: 1 }
   expect cy_is_wrong(Tally { first_attempts: 3, wrong: 1 }) == rule
   expect cy_is_wrong(Tally { ..a_quarter, is_unclear: true }) == rule
   expect broken_by("maya", db => db.tallies.put(("tried", 0), a_quarter)) == rule
   expect broken_by("maya", db => db.tallies.put(("fresh", 0), Tally { is_unclear: true })) == rule
+}
+
+test "a third of a round isn't enough to mark it, and nor is a third overall" {
+  (one_wrong, one_right) = (Tally { first_attempts: 1, wrong: 1 }, Tally { first_attempts: 1 })
+  (earlier_attempts, choice, tally, is_due) = each(
+    (5, at_closing, one_wrong, true),
+    (6, at_closing, one_wrong, false),
+    (2, every_four_hours, one_right, false),
+  )
+
+  var before = sample()
+  before.tallies.put(("tried", 0), Tally { first_attempts: earlier_attempts, wrong: 1 })
+  for is_unclear in [false, true] {
+    broken = broken_in(before, "cy", db => {
+      acknowledged: Int? = if choice == every_four_hours { choice } else { none }
+      put_answer(edit db, "cy", attempt(1, choice), acknowledged: acknowledged)
+      db.tallies.put(("tried", 1), Tally { ..tally, is_unclear })
+    })
+
+    expect if is_unclear == is_due {
+      broken is none
+    } else {
+      broken == "a third wrong, both in a round and overall, marks it unclear for good"
+    }
+  }
 }
 
 test "a clarification clears the mark, and nothing else does" {

@@ -4,12 +4,12 @@
 // - Ann and Cy each asked about it, and got a reply. Only Ann opened it after that.
 // - Maya put Ann in Kitchen, and posted "Knives" for Kitchen, Bar and Kitchen.
 import gzip
-import test_tabs
+import test_tabs { css }
 import server/scenarios { TestClient, move_clock, wait }
 import ./account { signed_in }
 import ./board
 import ./discussion { replies }
-import ./fixtures { clarifying }
+import ./fixtures { at_closing, clarifying, every_four_hours, first_attempts }
 import ./main { play_on }
 import ./news
 import ./reading
@@ -61,5 +61,18 @@ test "a team that was saved twice is shown once, and its notice can still be edi
     tab.click(button)
     card = copy ann.send(Server.board.mine())[0]
     expect card.title == "Sharp knives" and card.audience == "Bar, Kitchen"
+  })
+}
+
+test "a mark that was saved at 1 of 21 stays until the next clarification" {
+  play_upgraded((maya, id, _) => {
+    tab = maya.open_tab("/notices/{id}")
+    expect tab.is_visible("Unclear") and tab.has_text(css(".verdict"), "1 of 21 first attempts")
+    first_attempts(id, ["ed"], each(every_four_hours, at_closing))
+    tab.reload()
+    expect tab.is_visible("Unclear")
+    tab.type("Say it another way", "At 8, 12 and 4.")
+    tab.click("Add clarification")
+    expect not tab.is_visible("Unclear")
   })
 }

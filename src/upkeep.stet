@@ -29,7 +29,13 @@ export mutation clarify(
     notice.version(),
     message: "Another manager has just changed this notice. Read it before you add to it.",
   )
-  notice.clarifications.push(Clarification { id: tx.new_id(), text, writer_id: tx.user_id, at: tx.now })
+  notice.clarifications.push(Clarification {
+    id: tx.new_id(),
+    text,
+    writer_id: tx.user_id,
+    at: tx.now,
+  })
+
   db.notices.put(id, notice)
 }
 

@@ -7,6 +7,7 @@ import ./fixtures {
 }
 import ./main { play }
 import ./reading
+import ./posting
 
 with scenarios
 
@@ -58,11 +59,61 @@ test "after a clarification, only new first attempts can mark it again" {
   play(() => {
     ((maya, id), ann) = (posted(), joined("ann"))
     _ = picks(ann, id, at_closing)
-    first_attempts(id, ["bo", "cy", "di", "ed", "flo"], every_four_hours)
+    first_attempts(id, ["bo", "cy", "di", "ed"], every_four_hours)
     maya.send(clarifying(maya, id))
     _ = picks(ann, id, at_opening)
     expect not is_unclear(maya, id)
     first_attempts(id, ["gus"], at_closing)
+    expect is_unclear(maya, id)
+  })
+}
+
+test "a clarified notice isn't marked again until a third of all its first attempts are wrong" {
+  play(() => {
+    (maya, id) = posted()
+    for n in 1..=20 { _ = picks(joined("right{n}"), id, every_four_hours) }
+    maya.send(clarifying(maya, id))
+    for n in 1..=10 {
+      _ = picks(joined("wrong{n}"), id, at_closing)
+      expect is_unclear(maya, id) == (n == 10)
+    }
+  })
+}
+
+test "nor is it marked again until a third of those since its clarification are wrong" {
+  play(() => {
+    ((maya, id), ann) = (posted(), joined("ann"))
+    _ = picks(ann, id, at_closing)
+    expect is_unclear(maya, id)
+    first_attempts(id, ["bo"], at_closing)
+    maya.send(clarifying(maya, id))
+    expect not is_unclear(maya, id)
+    _ = picks(ann, id, at_opening)
+    expect not is_unclear(maya, id)
+
+    first_attempts(id, ["cy", "di", "ed"], every_four_hours)
+    first_attempts(id, ["flo"], at_closing)
+    expect not is_unclear(maya, id)  // That's 3 of 6, but 1 of 4 since.
+    first_attempts(id, ["gus"], at_closing)
+    expect is_unclear(maya, id)  // That's 4 of 7, and 2 of 5.
+    for n in 1..=10 { _ = picks(joined("right{n}"), id, every_four_hours) }
+    expect is_unclear(maya, id)
+  })
+}
+
+test "the overall count has every round of the notice, and nothing from another notice" {
+  play(() => {
+    ((maya, other), ann) = (posted(), joined("ann"))
+    id = maya.send(Server.posting.post(fixtures.fridge_notice()))
+    _ = picks(ann, other, at_closing)
+    for name in ["bo", "cy", "di"] {
+      first_attempts(id, [name], every_four_hours)
+      maya.send(clarifying(maya, id))
+    }
+
+    _ = picks(ann, id, at_closing)
+    expect not is_unclear(maya, id)
+    first_attempts(id, ["ed"], at_closing)
     expect is_unclear(maya, id)
   })
 }
