@@ -17,7 +17,7 @@ The proofs are about the server. They assume that Stet's store and sign-in work 
 
 ### The right choice stays hidden
 src/privacy.stet has these, for each query and mutation on the board's data that staff can call today.
-- What staff read, and what they're told when they ask, remove a comment or mark news as read, doesn't depend on any right choice, a colleague's answer or a count of attempts. That includes refusals. They do see the unclear mark.
+- What staff read, and what they're told when they ask, remove a comment or mark news as read, doesn't depend on any right choice, on whether a colleague has tried or was right, on a count of attempts or on the unclear mark. That includes refusals.
 - A refused pick says nothing about which choice is right. An accepted one says only whether that choice is, and is saved as a try, unless they had already acknowledged.
 - Whichever choice a manager marks as right when posting or editing, what staff can see is the same.
 - Until you acknowledge, you're only sent your own comments and those that a manager has shared.
@@ -43,7 +43,7 @@ These hold for every change that the server can save, even by a mutation that's 
 - A notice's screen is sent all of its clarifications. It, the board and the archive say that you've acknowledged just when you have.
 - A comment is accepted, and saved as written, just when you're staff, the notice is on your board and fewer than ten of yours are waiting there.
 - Show to all is only accepted from a screen that has the comment's current reply, and a reply from one that's right about whether it's shown to all. That those are otherwise accepted is only tested.
-- The mark that's sent with a notice is its own, on its screen, on both boards and in the archive.
+- The mark that a manager is sent with a notice is its own, on its screen, on the board and in the archive. Staff are never sent one.
 - The results count the saved first attempts at each choice, overall and between clarifications. They name every wrong choice that drew the most, and no other, and they name at least one if any first attempt went to a wrong choice.
 - Of the accounts that are staff and not disabled, those outstanding are just the ones whom the notice is for, and who haven't acknowledged it. Those listed as having acknowledged are just the ones who did.
 
@@ -54,7 +54,7 @@ The proofs don't cover those. A release won't start unless its counts match its 
 
 ## What's only tested
 - That visitors are refused, and that staff are refused by the exports for managers.
-- That the whole server keeps its secrets, through every route that it has. Tests change the right choice, a colleague's pick or a colleague's comment, and compare what staff are sent. For the right choice, they also send every pick after a rewording, a clarification, an archiving and a change of teams.
+- That the whole server keeps its secrets, through every route that it has. Tests change the right choice, a colleague's pick, whether they've made one, or their comment, and compare what staff are sent. For the right choice, they also send every pick after a rewording, a clarification, an archiving and a change of teams.
 - That the marks, results, rosters and totals that the server sends match a plain model, through generated picks, changes of team and role, and crashes.
 - Reminders, who gets them and what they say, flags for news, due dates, removing a team, and accounts.
 - That a manager's drafts are erased from the device when they sign out.

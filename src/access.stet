@@ -85,6 +85,11 @@ pub fn notice_to_rewrite(db: State, manager: Manager, tx: Tx, id: Str) -> Notice
   found
 }
 
+// The mark would tell staff that a colleague was wrong, so to them no notice is unclear.
+pub fn sees_as_unclear(db: State, user: User, id: Str, found: Notice) -> Bool {
+  roles.is_manager(user.role) and db.tallies.get((id, found.round()))?.is_unclear == true
+}
+
 // ## Right choices and answers
 
 // Only a manager's call has a `Manager` to pass.

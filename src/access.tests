@@ -106,11 +106,16 @@ test "staff can't tell what a colleague picked" with scenarios {
 }
 
 // The counts aren't private rows, so nothing else would stop a new export from showing them.
-test "while a notice isn't marked, staff can't tell whether a colleague was right" with scenarios {
+// Bo's wrong pick marks the notice, unless others have been right first.
+test "staff can't tell whether a colleague was right" with scenarios {
   set_time_limit(5m)
+  is_first = each(true, false)
   two_worlds.run(play, worlds => {
     ((_, id), ann, bo) = (posted(), joined("ann"), joined("bo"))
-    fixtures.first_attempts(id, ["cy", "di", "ed", "flo", "gus"], every_four_hours)
+    if not is_first {
+      fixtures.first_attempts(id, ["cy", "di", "ed", "flo", "gus"], every_four_hours)
+    }
+
     (right, wrong) = (picking(bo, id, every_four_hours), picking(bo, id, at_closing))
     _ = worlds.secretly_either(
       owner: bo,
@@ -118,6 +123,16 @@ test "while a notice isn't marked, staff can't tell whether a colleague was righ
       () => bo.post_call(right),
       () => bo.post_call(wrong),
     )
+    expect not picks(ann, id, at_opening)
+  })
+}
+
+test "staff can't tell whether a colleague has tried" with scenarios {
+  set_time_limit(5m)
+  two_worlds.run(play, worlds => {
+    ((_, id), ann, bo) = (posted(), joined("ann"), joined("bo"))
+    wrong = picking(bo, id, at_closing)
+    _ = worlds.secretly(owner: bo, outsiders: [ann], () => bo.post_call(wrong))
     expect not picks(ann, id, at_opening)
   })
 }

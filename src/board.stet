@@ -8,12 +8,11 @@ import ./account
 import ./news
 import ./roles { Manager }
 import ./roster
-import ./rules
 import ./saved/notice_rows { Notice }
 import ./state { database, State }
 import ./teams
 
-// `acknowledged_at` is the reader's own.
+// `acknowledged_at` is the reader's own. For staff, `is_unclear` is false.
 pub data Card {
   key id: Text,
   title: Text,
@@ -62,7 +61,7 @@ export query overview(manager: Manager, request: Request) -> Overview {
 spec fn lists_just(listed: [Card], db: State, user: User, place: Place) -> Bool {
   (every card in listed {
     belongs_in(db, user, place, card.id)
-      and shows_its_mark(db, card)
+      and shows_its_mark(db, user, card)
       and card.acknowledged_at == db.acknowledged_at(card.id, user.id)
   })
     and every id: Text {
@@ -76,8 +75,8 @@ spec fn belongs_in(db: State, user: User, place: Place, id: Str) -> Bool {
   db.is_readable_by(id, user) and db.notices.row(id)?.is_archived == (place is :archive)
 }
 
-spec fn shows_its_mark(db: State, card: Card) -> Bool {
-  card.is_unclear == rules.is_marked(db, card.id)
+spec fn shows_its_mark(db: State, user: User, card: Card) -> Bool {
+  card.is_unclear == db.is_marked_for(card.id, user)
 }
 
 type Place = board | archive
@@ -98,7 +97,7 @@ fn cards(db: State, user: User, place: Place) -> List<Card> {
 
 fn card_for(db: State, user: User, id: Str, notice: Notice) -> Card {
   claim result.id == id and result.acknowledged_at == db.acknowledged_at(id, user.id)
-  claim if identical(db.notices.row(id), some(notice)) { shows_its_mark(db, result) }
+  claim if identical(db.notices.row(id), some(notice)) { shows_its_mark(db, user, result) }
 
   Card {
     id,
@@ -108,7 +107,7 @@ fn card_for(db: State, user: User, id: Str, notice: Notice) -> Card {
     posted_at: notice.posted_at,
     audience: teams.audience(db, notice),
     due: notice.addressing.due,
-    is_unclear: db.is_unclear(id, notice),
+    is_unclear: access.sees_as_unclear(db, user, id, notice),
     is_clarified: not notice.clarifications.is_empty(),
     acknowledged_at: access.own_answer(db, user, id)?.acknowledgement?.at,
     unread: news.unread(db, user, id, notice)?.kind,
@@ -117,7 +116,7 @@ fn card_for(db: State, user: User, id: Str, notice: Notice) -> Card {
 
 fn summarize(db: State, manager: Manager, staff: [Member]) -> Overview {
   claim if succeeds {
-    every progress in result.notices { shows_its_mark(db, progress.card) }
+    every progress in result.notices { shows_its_mark(db, User.of_staff(manager), progress.card) }
   }
 
   var notices = List<Progress>(), outstanding_ids = Set<Text>()

@@ -22,7 +22,7 @@ test "staff see what's left to acknowledge, with the soonest due first" {
     tab = busy_cafe().ann.open_tab("/")
     expect tab.is_visible("You have 2 notices to acknowledge.")
     expect tab.texts(css(".to-do h3")) == ["Bin day has moved", "Taking an allergy order"]
-    expect tab.texts(css(".to-do .badge")) == ["Was due Mar 2", "Unclear", "New reply", "Due Mar 5"]
+    expect tab.texts(css(".to-do .badge")) == ["Was due Mar 2", "New reply", "Due Mar 5"]
     expect tab.texts(css(".updated h3")) == ["Tips are pooled from Monday"]
     expect tab.texts(css(".done h3")) == ["Knives stay out of the sink"]
     expect not tab.is_visible("New notice") and not tab.is_visible("People")

@@ -1,6 +1,7 @@
-// Proves that what staff are sent doesn't depend on a right choice, a colleague's answer or a count
-// of first attempts. Each proof calls the real export on two versions of the data, and compares the
-// replies or the refusals. Nothing runs this code. Add a proof for each export that staff can call.
+// Proves that what staff are sent doesn't depend on a right choice, a colleague's answer, a count of
+// first attempts or the unclear mark. Each proof calls the real export on two versions of the data,
+// and compares the replies or the refusals. Nothing runs this code. Add a proof for each export
+// that staff can call.
 import calls { Edit, Seen }
 import server/backend { Tx, User }
 import ./account
@@ -16,17 +17,12 @@ import ./saved/notice_rows { Message, Version }
 import ./state { State }
 
 // `user` is a member of staff, and the two differ only in what's hidden from them. They may see
-// their own answers, and whether a notice is marked unclear.
+// their own answers.
 spec fn look_alike(one: State, other: State, user: User) -> Bool {
   State { right_choices, answers, tallies, .. } = other
   user.role < Role.manager.rank()
     and identical(other, State { ..one, right_choices, answers, tallies })
-    and (every id: Text {
-      identical(one.answers.row((id, user.id)), answers.row((id, user.id)))
-    })
-    and every key: (Text, Int) {
-      (one.tallies.row(key)?.is_unclear == true) == (tallies.row(key)?.is_unclear == true)
-    }
+    and every id: Text { identical(one.answers.row((id, user.id)), answers.row((id, user.id))) }
 }
 
 type Outcome<T, E> = replied(T) | refused(E)
@@ -185,7 +181,6 @@ pub fn refused_pick_tells_nothing(
 }
 
 // A pick tells whether that choice is right. A wrong one gives no hint of which other choice is.
-// The counts have to start out the same here, since they decide whether it marks the notice.
 pub fn pick_tells_only_of_its_choice(
   one: State,
   other: State,
@@ -195,7 +190,7 @@ pub fn pick_tells_only_of_its_choice(
   seen: Seen<Version>,
   choice: Int,
 ) -> ProofOnly<Bool> fails nothing {
-  proved require look_alike(one, other, user) and identical(one.tallies, other.tallies)
+  proved require look_alike(one, other, user)
   proved require (one.right_choice(id) == choice) == (other.right_choice(id) == choice)
   claim result
 

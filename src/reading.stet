@@ -4,7 +4,6 @@ import server/backend { User }
 import ./access
 import ./account
 import ./news { News }
-import ./rules
 import ./saved/answer_rows { Acknowledgement }
 import ./saved/notice_rows { Message, Version }
 import ./state { State }
@@ -16,7 +15,7 @@ pub fn signed(db: State, text: Message, writer_id: Str, at: Moment) -> SignedTex
   SignedText { text, writer: account.name_of(db, writer_id), at }
 }
 
-// `wrong_choices` and `acknowledgement` are the reader's own.
+// `wrong_choices` and `acknowledgement` are the reader's own. For staff, `is_unclear` is false.
 pub data ShownNotice {
   id: Text,
   version: Version,
@@ -36,7 +35,7 @@ pub data ShownNotice {
 
 export query open(user: User, db: State, id: Text) -> ShownNotice {
   claim succeeds == db.is_readable_by(id, user)
-  claim if succeeds { result.is_unclear == rules.is_marked(db, id) }
+  claim if succeeds { result.is_unclear == db.is_marked_for(id, user) }
 
   // This is the version that a pick needs, so a screen that's up to date can always answer.
   claim if succeeds {
@@ -66,7 +65,7 @@ export query open(user: User, db: State, id: Text) -> ShownNotice {
     clarifications: notice.clarifications.map(
       added => signed(db, added.text, added.writer_id, added.at)
     ),
-    is_unclear: db.is_unclear(id, notice),
+    is_unclear: access.sees_as_unclear(db, user, id, notice),
     is_archived: notice.is_archived,
     may_edit,
     may_delete: may_edit and not db.has_been_tried(id),

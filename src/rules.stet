@@ -170,7 +170,7 @@ pub fn unclear_at_a_third(before: State, after: State) -> Bool {
   })
 }
 
-// Whether the notice is marked unclear. The queries claim that this is what they send.
+// Whether the notice is marked unclear. The queries claim that this is what they send managers.
 pub fn is_marked(db: State, id: Str) -> Bool {
   notice = db.notices.get(id) else return false
   db.tallies.get((id, notice.clarifications.size))?.is_unclear == true

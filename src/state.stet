@@ -62,10 +62,6 @@ pub fn State.has_been_tried(self, notice_id: Str) -> Bool {
   @answers.count_under(notice_id) > 0
 }
 
-pub fn State.is_unclear(self, id: Str, notice: Notice) -> Bool {
-  @tallies.get((id, notice.round()))?.is_unclear else false
-}
-
 // ## For claims
 // These never run, so they can look inside any row. They share no code with what they judge.
 
@@ -77,6 +73,10 @@ pub spec fn State.is_addressed_to(self, id: Str, person_id: Str) -> Bool {
 pub spec fn State.is_readable_by(self, id: Str, user: User) -> Bool {
   @notices.row(id) is not none
     and (user.role >= Role.manager.rank() or @is_addressed_to(id, user.id))
+}
+
+pub spec fn State.is_marked_for(self, id: Str, user: User) -> Bool {
+  user.role >= Role.manager.rank() and rules.is_marked(self, id)
 }
 
 pub spec fn State.answer(self, id: Str, person_id: Str) -> Answer? {

@@ -35,11 +35,6 @@ view StaffView(notice: ShownNotice, talk: Discussion) {
   }
 
   <div class="reading stack">
-    if notice.is_unclear and not notice.is_archived {
-      <p class="alert warning">
-        "This notice has been misread, and is waiting for a clarification. Read it with care."
-      </p>
-    }
     <Paper notice={notice} is_done={notice.acknowledgement is not none}/>
     if notice.acknowledgement is not none or not notice.is_archived { <Question notice={notice}/> }
     <DiscussionPanel notice={notice} talk={talk} is_manager={false}/>
