@@ -2,6 +2,7 @@
 // test the user themselves.
 import calls
 import server/backend { Tx, User }
+import server/members { Member }
 import server/private_rows
 import ./roles { Manager }
 import ./saved/answer_rows { Answer, FirstAttempt }
@@ -204,3 +205,8 @@ pub fn comment(db: State, user: User, id: Str, comment_id: Str) -> Comment {
 pub fn may_remove(user: User, found: Comment) -> Bool {
   roles.is_manager(user.role) or (found.asker_id == user.id and found.reply is none)
 }
+
+// ## People
+
+// Whether a manager may correct this person's name for them.
+pub fn may_be_renamed(member: Member) -> Bool { not roles.is_manager(member.role) }

@@ -154,7 +154,7 @@ test "a colleague can't pass on the right choice by asking about it" with scenar
 // List what a lower role may use after `except`, so that a route that's added later is refused too.
 const only_for_admins = """
   /_calls/people/* except /_calls/people/list /_calls/people/invite /_calls/people/withdraw
-  /_calls/people/invite_again /_calls/people/set_disabled
+  /_calls/people/invite_again /_calls/people/rename /_calls/people/set_disabled
   """
 
 const only_for_managers = """

@@ -18,7 +18,7 @@ export query me(user: User, db: State) -> Me {
   }
 }
 
-// Staff keep the name that they were invited by, so that none can appear on a roster as another.
+// Staff can't change their own name, so that none can appear on a roster as another.
 export mutation rename(manager: Manager, edit db: State, change: Edit<UserName>) -> UserName {
   name = change.over(name_of(db, manager.id))
   db.names.put(manager.id, name)

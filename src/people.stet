@@ -4,11 +4,12 @@
 //
 // Nothing here sets a password or an address, since whoever can do that can sign in as anyone, and
 // read what's private to them. People choose their own passwords, by a link that's mailed to them.
-import calls
+import calls { Edit }
 import fields
 import server/backend { After, Tx }
 import server/members
 import server/password_reset
+import ./access
 import ./account { UserName }
 import ./account_mail
 import ./roles { Manager, Role }
@@ -37,6 +38,7 @@ pub data Person {
   is_invited: Bool,
   is_disabled: Bool,
   may_change: Bool,
+  may_rename: Bool,
 }
 
 pub Person is fields.Fields
@@ -56,6 +58,7 @@ export query list(manager: Manager) -> List<Person> {
       or (member.role == manager.role
         and manager.role >= Role.admin.rank()
         and member.id != manager.id),
+    may_rename: access.may_be_renamed(member),
   })
 }
 
@@ -105,6 +108,34 @@ export mutation withdraw(manager: Manager, edit db: State, edit tx: Tx, id: Text
   members.withdraw_invitation(edit tx, id, members.as_staff(manager), database)
   db.names.remove(id)
   db.team_of.remove(id)
+}
+
+// Corrects the name of a member of staff, whether they've joined or not.
+export mutation rename(
+  _: Manager,
+  edit db: State,
+  edit tx: Tx,
+  id: Text,
+  change: Edit<UserName>,
+) -> UserName {
+  claim if succeeds {
+    tx.members.get(id) is some(renamed) and renamed.role < Role.manager.rank()
+  }
+
+  claim if succeeds { db.names.row(id) == result }
+
+  // It leaves their answers, their team and their sign-in alone, and everyone else's name.
+  claim identical(db, State { ..old db, names: db.names }) and identical(tx.members, old tx.members)
+  claim db.names.differs_only_at((old db).names, id)
+
+  member = tx.members.get(id) else fail calls.not_found("That person has been removed.")
+  if not access.may_be_renamed(member) {
+    fail calls.forbidden("A manager's or an admin's name can only be changed by that person.")
+  }
+
+  name = change.over(account.name_of(db, id))
+  db.names.put(id, name)
+  name
 }
 
 export mutation set_role(manager: Manager, edit _db: State, edit tx: Tx, id: Text, role: Role) {

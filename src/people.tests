@@ -1,11 +1,15 @@
+import tasks
 import test_tabs { css, open_tab }
 import server/scenarios { TestClient, anonymous, checkpoint, wait }
 import ./account { address_of, mailed_code, signed_in }
+import ./discussion { asks }
+import ./fixtures { every_four_hours, new_manager, picks, posted }
 import ./main { play }
 import ./people
 import ./reset
 import ./roles { Role }
 import ./teams
+import ./roster
 
 // Returns someone whom the admin has invited, and their account's id.
 pub fn invited(name: Str, role: Role = :staff) -> (TestClient, Text) {
@@ -136,5 +140,105 @@ test "a manager can't send a new link to someone who has joined, or who outranks
     expect maya.post_call(Server.people.invite_again(ann_id)).status() == 409
     expect maya.send(Server.people.invite_again(id_of(admin, "ines"))) fails e
       and e.kind is :forbidden
+  })
+}
+
+fn listed(manager: TestClient, id: Str) -> Person {
+  copy manager.send(Server.people.list()).first_where(it => it.id == id) else panic("not listed")
+}
+
+test "a manager renames one of two Sams, who keeps their answer, question, team and sign-in"
+    with scenarios {
+  play(() => {
+    ((maya, id), (sam, sam_id)) = (posted(), invited("Sam"))
+    maya.send(Server.people.invite("Sam", "other.sam@example.com", :staff, none))
+    maya.send(Server.teams.assign(sam_id, maya.send(Server.teams.add("Kitchen"))))
+    _ = (picks(sam, id, every_four_hours), asks(sam, id, "The freezer too?"))
+    before = listed(maya, sam_id)
+
+    _ = maya.send(Server.people.rename(sam_id, Edit.of("Sam", "Sam Okoro")))
+    found = maya.send(Server.roster.of(id))
+    expect found.acknowledged.map(it => it.name) == ["Sam Okoro"]
+    expect found.outstanding.map(it => it.name) == ["Sam"]
+    expect maya.send(Server.discussion.of(id)).threads.map(it => it.asked.writer) == ["Sam Okoro"]
+    expect listed(maya, sam_id) == Person { ..before, name: "Sam Okoro" }
+    for session in [sam, signed_in("Sam")] {
+      expect session.send(Server.account.me()).name == "Sam Okoro"
+    }
+  })
+}
+
+test "a name is corrected under People, within the usual limits, whether they've joined or not"
+    with scenarios, test_tabs {
+  play(() => {
+    maya = new_manager("maya")
+    if each(true, false) {
+      _ = invited("Sma")
+    } else {
+      maya.send(Server.people.invite("Sma", "sam@example.com", :staff, none))
+    }
+
+    office = maya.open_tab("/people")
+    for step in ["Manage Sma", "Rename"] { office.click(step) }
+    expect office.value("Their name") == "Sma"
+    for name in ["  ", "s".repeat(101)] {
+      office.type("Their name", name)
+      office.click("Save name")
+      expect office.is_visible("Enter a name of up to 100 characters.")
+    }
+
+    office.type("Their name", "Sam")
+    office.click("Save name")
+    expect office.count(css("dialog")) == 0 and office.is_visible("Manage Sam")
+  })
+}
+
+test "staff can't rename anyone, and nobody can rename a manager or an admin"
+    with scenarios, test_tabs {
+  play(() => {
+    (admin, maya, (sam, _)) = (signed_in("admin"), new_manager("maya"), invited("sam"))
+    _ = (invited("bo"), new_manager("omar"))
+    admin.send(Server.people.invite("pat", address_of("pat"), :manager, none))
+    everyone = admin.send(Server.people.list())
+    for person in everyone {
+      renaming = Server.people.rename(person.id, Edit.of(person.name, "Sam Okoro"))
+      expect sam.send(renaming) fails e and e.kind is :forbidden
+      if person.role is :staff { continue }
+      for manager in [maya, admin] {
+        expect manager.send(renaming) fails e and e.kind is :forbidden
+      }
+    }
+
+    expect admin.send(Server.people.list()) == everyone
+    office = admin.open_tab("/people")
+    office.click("Manage omar")
+    expect office.texts(css("[role=menuitem]")) == ["Make staff", "Make admin", "Disable"]
+  })
+}
+
+test "a late rename is refused once they've been promoted or withdrawn" with scenarios {
+  play(() => {
+    (admin, maya) = (signed_in("admin"), new_manager("maya"))
+    maya.send(Server.people.invite("sam", address_of("sam"), :staff, none))
+    id = id_of(maya, "sam")
+    late = Server.people.rename(id, Edit.of("sam", "Sam Okoro"))
+    admin.send(Server.people.set_role(id, :manager))
+    expect maya.send(late) fails e and e.kind is :forbidden
+    admin.send(Server.people.withdraw(id))
+    expect maya.send(late) fails e and e.kind is :not_found
+  })
+}
+
+test "when two managers rename someone at once, just one is saved" with scenarios {
+  play(() => {
+    (managers, (sam, id)) = ([new_manager("maya"), new_manager("omar")], invited("sam"))
+    names: List<UserName> = ["Sam Okoro", "Sam Reyes"]
+    replies = simulate(only: [], () => tasks.map_index(2, i => {
+      managers[i].post_call(Server.people.rename(id, Edit.of("sam", names[i])))
+    }))
+
+    saved = sam.send(Server.account.me()).name
+    expect names.has(saved)
+    for i, reply in replies { expect (reply.status() == 200) == (saved == names[i]) }
   })
 }

@@ -11,6 +11,7 @@ import ../../src/roles { Role }
 import ../../src/teams { Team }
 import ./invite_dialog { InviteDialog, TeamOptions }
 import ./layout { Shell }
+import ./rename_dialog { RenameDialog }
 import ./teams_panel { TeamsPanel }
 
 view PeopleScreen() at "/people" in Shell {
@@ -34,6 +35,7 @@ view PeopleScreen() at "/people" in Shell {
 }
 
 view PeopleTable(everyone: List<Person>, all_teams: List<Team>, is_admin: Bool) {
+  var renaming_id: Text? = none
   live columns = [
     data_table.column("name", "Name", also_shows: ["email"]),
     data_table.column("role", "Role"),
@@ -50,12 +52,17 @@ view PeopleTable(everyone: List<Person>, all_teams: List<Team>, is_admin: Bool) 
           "name" => <NameCell person={person}/>
           "role" => "{person.role.title}"
           "team" => <TeamSelect person={person} all_teams={all_teams}/>
-          else => if person.may_change { <PersonMenu person={person} is_admin={is_admin}/> }
+          else => if person.may_change { <PersonMenu person={person} is_admin={is_admin} on.rename={@renaming_id = person.id}/> }
         }
       }
     </data_table.Table>
     <data_table.Footer table={@table}/>
   </div>
+
+  // This isn't in the person's row, since a new name can take that off the page.
+  if everyone.first_where(person => person.id == @renaming_id) is some(person) {
+    <RenameDialog person={person} key={person.id} on.close={@renaming_id = none}/>
+  }
 }
 
 view NameCell(person: Person) {
@@ -83,7 +90,7 @@ view TeamSelect(person: Person, all_teams: List<Team>) {
   </select>
 }
 
-view PersonMenu(person: Person, is_admin: Bool) {
+view PersonMenu(person: Person, is_admin: Bool, on.rename) {
   fn give_role(role: Role) {
     if await dialog.confirm(
       "Change {person.name}'s role to {role.name}?",
@@ -101,6 +108,7 @@ view PersonMenu(person: Person, is_admin: Bool) {
 
   <menus.Menu class="ghost icon small" aria-label="Manage {person.name}">
     view label() { <Icon name={icons.ellipsis}/> }
+    if person.may_rename { <menus.MenuItem on.click={on.rename()}>"Rename"</menus.MenuItem> }
     for role in Role.all if is_admin and role != person.role {
       <menus.MenuItem on.click={await give_role(role)}>"Make {role.name}"</menus.MenuItem>
     }
