@@ -242,3 +242,23 @@ test "when two managers rename someone at once, just one is saved" with scenario
     for i, reply in replies { expect (reply.status() == 200) == (saved == names[i]) }
   })
 }
+
+test "a second invitation can't change the name of someone who stays a manager or an admin"
+    with scenarios {
+  (first_role, second_role, name) = (each(Role.all), each(Role.all), each("pat", "Pat Doyle"))
+  play(() => {
+    admin = signed_in("admin")
+    admin.send(Server.people.invite("pat", address_of("pat"), first_role, none))
+    (id, again) =
+      (id_of(admin, "pat"), Server.people.invite(name, address_of("pat"), second_role, none))
+    before = listed(admin, id)
+    if name == "pat" or first_role is :staff or second_role is :staff {
+      admin.send(again)
+      expect listed(admin, id)
+        == Person { ..before, name, role: second_role, may_rename: second_role is :staff }
+    } else {
+      expect admin.send(again) fails e and e.kind is :forbidden
+      expect listed(admin, id) == before
+    }
+  })
+}
