@@ -51,3 +51,4 @@ None.
 - A half-written notice is kept on its writer's device until they sign out, their session expires or someone else signs in there.
 - Posting sends no email. A manager can email a notice's outstanding people, once an hour at most. If mail is held up, only those who are still outstanding get it, and only once.
 - A manager can correct the name of any member of staff, whether they've joined or not. The new name shows wherever the old one did, and their answers, team and sign-in stay as they were. Names needn't differ.
+- A second invitation that would rename a manager or an admin is refused, unless it makes them staff. The first can be withdrawn instead.

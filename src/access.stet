@@ -210,3 +210,9 @@ pub fn may_remove(user: User, found: Comment) -> Bool {
 
 // Whether a manager may correct this person's name for them.
 pub fn may_be_renamed(member: Member) -> Bool { not roles.is_manager(member.role) }
+
+pub fn check_may_be_renamed(member: Member) {
+  if not may_be_renamed(member) {
+    fail calls.forbidden("A manager's or an admin's name can only be changed by that person.")
+  }
+}

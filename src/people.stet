@@ -82,6 +82,12 @@ Invitation is backend.Change {
   fn save(self, manager: Manager, edit db: State, edit tx: Tx) {
     if @role is not :staff { roles.check_may_give_roles(manager.role) }
     member = password_reset.invite(edit tx, @email, members.as_staff(manager), database)
+
+    // `member` has the role that they had before, and a new one starts as staff.
+    if @role is not :staff and @name != account.name_of(db, member.id) {
+      access.check_may_be_renamed(member)
+    }
+
     members.set_role(edit tx, member.id, @role.rank(), members.as_staff(manager), database)
     db.names.put(member.id, @name)
     teams.place(edit db, member.id, @team_id)
@@ -129,10 +135,7 @@ export mutation rename(
   claim db.names.differs_only_at((old db).names, id)
 
   member = tx.members.get(id) else fail calls.not_found("That person has been removed.")
-  if not access.may_be_renamed(member) {
-    fail calls.forbidden("A manager's or an admin's name can only be changed by that person.")
-  }
-
+  access.check_may_be_renamed(member)
   name = change.over(account.name_of(db, id))
   db.names.put(id, name)
   name
