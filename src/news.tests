@@ -2,14 +2,16 @@ import calls { Edit, Seen }
 import tasks
 import test_tabs { css }
 import server/scenarios { TestClient, becomes_true, kill, move_clock, start, wait }
-import ./account { joined }
+import ./account { joined, signed_in }
 import ./board
 import ./discussion { asks, replies }
 import ./fixtures { clarifying, every_four_hours, picking, picks, posted }
 import ./main { play }
 import ./saved/notice_rows { Message }
 import ./upkeep
+import ./people { invited }
 import ./reading
+import ./roles { Role }
 
 with scenarios, test_tabs
 
@@ -100,6 +102,20 @@ test "whoever answers as a clarification is added has to read it, or gets it as 
       card = copy person.send(Server.board.mine())[0]
       expect card.is_clarified and (card.acknowledged_at is none) == (card.unread is none)
     }
+  })
+}
+
+test "opening a notice clears its flag, whatever role its reader now has" {
+  (kind, role) = (each(Kind.all), each(Role.all))
+  play(() => {
+    ((maya, id), (ann, ann_id)) = (posted(), invited("ann"))
+    (asked, _) = (asks(ann, id, "The freezer too?"), picks(ann, id, every_four_hours))
+    signed_in("admin").send(Server.people.set_role(ann_id, role))
+    tell(maya, kind, id, asked, "Just the fridge.")
+    tab = ann.open_tab("/")
+    expect tab.is_visible("New {kind.name}")
+    for step in ["Fridge checks", "Board"] { tab.click(step) }
+    expect not tab.is_visible("New {kind.name}")
   })
 }
 
