@@ -19,6 +19,12 @@ view NoticeScreen(id: Text) at "/notices/{id}" in Shell {
   live notice = await Server.reading.open(id)
   live talk = await Server.discussion.of(id)
 
+  task mark_news_read {
+    restart on @notice.unread
+
+    if @notice.unread is some(latest) { Server.news.mark_read(id, latest.stamp) }
+  }
+
   <title>{@notice.version.wording.title}</title>
   if @me.is_manager {
     <ManagerView notice={@notice} talk={@talk}/>
@@ -28,12 +34,6 @@ view NoticeScreen(id: Text) at "/notices/{id}" in Shell {
 }
 
 view StaffView(notice: ShownNotice, talk: Discussion) {
-  task mark_news_read {
-    restart on notice.unread
-
-    if notice.unread is some(latest) { Server.news.mark_read(notice.id, latest.stamp) }
-  }
-
   <div class="reading stack">
     <Paper notice={notice} is_done={notice.acknowledgement is not none}/>
     if notice.acknowledgement is not none or not notice.is_archived { <Question notice={notice}/> }
