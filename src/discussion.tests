@@ -200,3 +200,17 @@ test "a manager can share their own reply at once, and hide one that has changed
     expect bo.send(Server.discussion.of(id)).held_back == 1
   })
 }
+
+test "a private reply stays private when its notice is archived and put back" {
+  play(() => {
+    ((maya, id), bo) = (posted(), joined("bo"))
+    asked = asks(joined("ann"), id, "Is it the second one?")
+    expect bo.send(Server.discussion.of(id)) == Discussion { threads: [], held_back: 1 }
+    replies(maya, id, asked, "It's every four hours")
+    expect bo.send(Server.discussion.of(id)) == Discussion { threads: [], held_back: 1 }
+    for is_archived in [true, false] {
+      maya.send(Server.upkeep.set_archived(id, is_archived))
+      expect bo.send(Server.discussion.of(id)) == Discussion { threads: [], held_back: 1 }
+    }
+  })
+}
