@@ -34,6 +34,7 @@ These hold for every change that the server can save, even by a mutation that's 
 - A clarification always clears the mark, and nothing else does. It stays as it was written, for as long as its notice exists.
 - Only managers change notices, teams and names, and only its writer or an admin edits or deletes a notice.
 - A notice, a clarification, a comment and a reply are each saved under the account that sent them. An admin's edit leaves a notice under its writer's.
+- A comment only becomes shown to all by a manager's request to switch on Show to all for that comment. No other action can do it, or call the one that does.
 - Staff only ask about a notice that's on their board. They can't reply, share a comment, or remove one that's a colleague's or has a reply. Nor can they add one while ten of theirs on that notice are waiting for a reply. The index that counts those is only tested.
 
 ### Replies are true to what's saved

@@ -158,7 +158,7 @@ const only_for_admins = """
   """
 
 const only_for_managers = """
-  /_calls/board/overview /_calls/discussion/reply /_calls/discussion/set_shared /_calls/people/*
+  /_calls/board/overview /_calls/discussion/reply /_calls/sharing/* /_calls/people/*
   /_calls/posting/* /_calls/reminders/* /_calls/results/* /_calls/roster/* /_calls/teams/*
   /_calls/upkeep/* /_calls/account/rename
   """

@@ -86,25 +86,6 @@ export mutation reply(
   text
 }
 
-// Hiding a comment can do no harm, so that works from any screen.
-export mutation set_shared(
-  manager: Manager,
-  edit db: State,
-  comment_id: Text,
-  id: Text,
-  seen_reply: Seen<Message?>,
-  is_shared: Bool,
-) {
-  // Nobody shares a reply that they haven't read.
-  claim if succeeds and db.comments.row((id, comment_id)) is some(saved) {
-    saved.is_shared == is_shared and (not is_shared or saved.reply?.text == seen_reply.value)
-  }
-
-  comment = access.comment(db, User.of_staff(manager), id, comment_id)
-  if is_shared { seen_reply.check_unchanged(comment.reply?.text) }
-  db.comments.put((id, comment_id), Comment { ..comment, is_shared })
-}
-
 export mutation remove(
   user: User,
   edit db: State,

@@ -5,6 +5,7 @@ import ./fixtures { at_closing, every_four_hours, new_manager, picks, posted }
 import ./main { play }
 import ./upkeep
 import ./posting
+import ./sharing
 
 with scenarios, test_tabs
 
@@ -66,7 +67,7 @@ test "staff can't reply or share, and can only remove their own comment before i
     replying = Server.discussion.reply(id, first, Seen.of(false), Edit.of(none, some("Because.")))
     removing = Server.discussion.remove(id, first, Seen.of(none))
     expect ann.send(replying) fails e and e.kind is :forbidden
-    expect ann.send(Server.discussion.set_shared(first, id, Seen.of(none), true)) fails e
+    expect ann.send(Server.sharing.set_shared(first, id, Seen.of(none), true)) fails e
       and e.kind is :forbidden
     expect bo.send(removing) fails e and e.kind is :not_found
     _ = picks(bo, id, every_four_hours)

@@ -20,6 +20,8 @@ import ./privacy  // so that its claims are proved
 import ./reminders
 import ./results
 import ./routes
+import ./saved/comment_rows
+import ./sharing
 import ./state { database }
 
 // Only these can look at a right choice, or at someone's answer.
@@ -44,6 +46,11 @@ claim never uses access.has_acknowledged except [reminders.deliver]
 // the attempts. The only mutation that's listed here is `update`, and privacy.stet covers that.
 claim never uses access.right_choice except [posting.details, posting.update, results.of]
 claim never uses access.first_attempts except [results.of]
+
+// The rules only let a comment be shared along with `switch_on`. No other action can call that,
+// either by itself or by way of `set_shared`.
+claim never uses comment_rows.ShowToAll.switch_on except [sharing.set_shared]
+claim never uses sharing.set_shared except [sharing.add_routes]
 
 fn main() {
   system.private_file_modes()  // so that this machine's other users can't read what it saves

@@ -14,6 +14,7 @@ import ./reminders
 import ./reset
 import ./results
 import ./roster
+import ./sharing
 import ./state { database }
 import ./teams
 import ./upkeep
@@ -39,6 +40,7 @@ pub fn add(edit router: backend.Router) {
   reset.add_routes(edit router)
   results.add_routes(edit router)
   roster.add_routes(edit router)
+  sharing.add_routes(edit router)
   teams.add_routes(edit router)
   upkeep.add_routes(edit router)
   backend.add_sign_out(edit router, database)

@@ -234,6 +234,16 @@ pub fn staff_only_ask(before: State, after: State, tx: Tx) -> Bool {
     })
 }
 
+// A comment is only shared in the change that switches on Show to all for it. main.stet claims that
+// only a call to `sharing.set_shared` can do that.
+pub fn only_its_switch_shares(before: State, after: State) -> Bool {
+  after.comments.all_changes(before.comments, (key, old_comment, new_comment) => {
+    new_comment?.is_shared != true
+      or old_comment?.is_shared == true
+      or (after.show_to_all.times > before.show_to_all.times and after.show_to_all.last_for == key)
+  })
+}
+
 // So a discussion only keeps growing while managers keep replying. A comment that was already
 // waiting is let be, since an earlier release had no limit.
 pub fn few_comments_wait(before: State, after: State) -> Bool {

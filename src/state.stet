@@ -9,7 +9,7 @@ import ../share/limits
 import ./roles { Role }
 import ./rules
 import ./saved/answer_rows { Answer, FirstAttempt }
-import ./saved/comment_rows { Comment }
+import ./saved/comment_rows { Comment, ShowToAll }
 import ./saved/news_rows { Stamp }
 import ./saved/notice_rows { Notice }
 import ./saved/tally_rows { Tally }
@@ -34,6 +34,7 @@ pub type State {
   pub tallies: store.Table<(Text, Int), Tally> = store.Table(),
   // By the notice's id, and then the comment's.
   pub comments: Comments = store.Table(),
+  pub show_to_all: ShowToAll = ShowToAll(),
   // The last news that someone has read, by the notice's id and then theirs.
   pub last_read: store.Table<(Text, Text), Stamp> = store.Table(),
   // What an earlier release saved in place of `last_read`, which was only that news's time.
@@ -150,6 +151,7 @@ pub State is saved_state.Stored {
       answers: _,
       tallies: _,
       comments: _,
+      show_to_all: _,
       last_read: _,
       read_through: _,
     } = after
@@ -250,6 +252,12 @@ pub State is saved_state.Stored {
       rules.staff_only_ask(before, after, tx),
     )
     proved require kept_comments
+
+    kept_sharing = tx.keeps_rule(
+      "only its own Show to all can share a comment",
+      rules.only_its_switch_shares(before, after),
+    )
+    proved require kept_sharing
 
     kept_waiting = tx.keeps_rule(
       "nobody has over ten comments on a notice waiting for a reply",

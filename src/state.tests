@@ -69,6 +69,11 @@ fn broken_by_comment(user_id: Str, change: fn(edit Comment)) -> Text? {
   broken_by(user_id, db => { _ = db.comments.update(("tried", "replied"), change) })
 }
 
+fn share(edit db: State, comment_id: Str) {
+  db.show_to_all.switch_on(("tried", comment_id))
+  _ = db.comments.update(("tried", comment_id), comment => { comment.is_shared = true })
+}
+
 test "only a manager can set a name" {
   rule = "only a manager can set a name"
   expect broken_by("maya", db => db.names.put("ann", "Bo")) is none
@@ -102,7 +107,7 @@ test "nobody can ask or reply in someone else's name" {
   rule = "nobody can ask or reply in someone else's name"
   omars = Reply { text: "It's the law.", writer_id: "omar", at: Moment.epoch() }
   expect broken_by_comment("omar", comment => { comment.reply = omars }) is none
-  expect broken_by_comment("omar", comment => { comment.is_shared = true }) is none
+  expect broken_by("omar", db => share(edit db, "replied")) is none
   expect broken_by_comment("maya", comment => { comment.reply = omars }) == rule
   expect broken_by_comment("omar", comment => {
     comment.reply = Reply { ..omars, writer_id: "maya" }
@@ -314,6 +319,35 @@ test "staff ask in their own name, and can't reply or share" {
   ] {
     expect broken_by("ann", db => db.comments.put(("tried", "1"), forged)) is not none
   }
+
+  expect broken_by("ann", db => {
+    db.comments.put(("tried", "1"), asked)
+    share(edit db, "1")
+  }) == "staff ask in their own name, and can't reply or share"
+}
+
+test "only its own Show to all can share a comment" {
+  rule = "only its own Show to all can share a comment"
+  expect broken_by("maya", db => share(edit db, "replied")) is none
+  expect broken_by_comment("maya", comment => { comment.is_shared = true }) == rule
+  added = Comment { text: "Why?", asker_id: "maya", at: Moment.epoch(), is_shared: true }
+  expect broken_by("maya", db => {
+    share(edit db, "replied")
+    db.comments.put(("tried", "1"), added)
+  }) == rule
+
+  // Hiding it needs no switch, but the earlier one can't be used to share it again.
+  var shown = sample()
+  share(edit shown, "replied")
+  var hidden = copy shown
+  _ = hidden.comments.update(("tried", "replied"), comment => { comment.is_shared = false })
+  for (before, is_shared) in [(shown, false), (hidden, true)] {
+    broken = broken_in(before, "maya", db => {
+      _ = db.comments.update(("tried", "replied"), comment => { comment.is_shared = is_shared })
+    })
+
+    expect if is_shared { broken == rule } else { broken is none }
+  }
 }
 
 test "staff can't ask about a notice that isn't on their board, or remove a reply" {
@@ -335,6 +369,5 @@ test "nobody has over ten comments on a notice waiting for a reply" {
 
   // A manager can still deal with more, which an earlier release may have saved.
   before.comments.put(("tried", "11"), asked)
-  shared = Comment { ..asked, is_shared: true }
-  expect broken_in(before, "maya", db => db.comments.put(("tried", "11"), shared)) is none
+  expect broken_in(before, "maya", db => share(edit db, "11")) is none
 }

@@ -6,6 +6,7 @@ import icons { Icon }
 import widgets/dialog
 import ../../src/discussion { Discussion, Thread }
 import ../../src/reading { ShownNotice, SignedText }
+import ../../src/sharing
 import ./parts { Byline }
 
 pub view DiscussionPanel(notice: ShownNotice, talk: Discussion, is_manager: Bool) {
@@ -135,7 +136,7 @@ view RemoveButton(notice_id: Text, thread: Thread) {
 
 view ShareSwitch(notice_id: Text, thread: Thread) {
   live is_shared =
-    Server.discussion.set_shared.pending_for(thread.id)?.is_shared else thread.is_shared
+    Server.sharing.set_shared.pending_for(thread.id)?.is_shared else thread.is_shared
   live decision = calls.deciding_on(thread.reply?.text)
 
   <label class="share end">
@@ -146,7 +147,7 @@ view ShareSwitch(notice_id: Text, thread: Thread) {
       on.change={
         // allow(unchecked-edit): a changed reply mustn't stop anyone from hiding it.
         seen = if checked { @decision.seen } else { calls.Seen.of(thread.reply?.text) }
-        Server.discussion.set_shared(thread.id, notice_id, seen, checked)
+        Server.sharing.set_shared(thread.id, notice_id, seen, checked)
       }
     />
     "Show to all"
