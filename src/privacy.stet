@@ -1,7 +1,7 @@
-// Proves that what staff are sent doesn't depend on a right choice, a colleague's answer, a count of
-// first attempts or the unclear mark. Each proof calls the real export on two versions of the data,
-// and compares the replies or the refusals. Nothing runs this code. Add a proof for each export
-// that staff can call.
+// Proves that what staff are sent doesn't depend on a right choice, a colleague's answer, a count
+// of first attempts or the unclear mark. Each proof calls the real export on two versions of the
+// data, and compares the replies or the refusals. Nothing runs this code. Add a proof for each
+// export that staff can call.
 import calls { Edit, Seen }
 import server/backend { Tx, User }
 import ./account
@@ -22,7 +22,9 @@ spec fn look_alike(one: State, other: State, user: User) -> Bool {
   State { right_choices, answers, tallies, .. } = other
   user.role < Role.manager.rank()
     and identical(other, State { ..one, right_choices, answers, tallies })
-    and every id: Text { identical(one.answers.row((id, user.id)), answers.row((id, user.id))) }
+    and every id: Text {
+      identical(one.answers.row((id, user.id)), answers.row((id, user.id)))
+    }
 }
 
 type Outcome<T, E> = replied(T) | refused(E)

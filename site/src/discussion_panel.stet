@@ -135,8 +135,7 @@ view RemoveButton(notice_id: Text, thread: Thread) {
 }
 
 view ShareSwitch(notice_id: Text, thread: Thread) {
-  live is_shared =
-    Server.sharing.set_shared.pending_for(thread.id)?.is_shared else thread.is_shared
+  live is_shared = Server.sharing.set_shared.pending_for(thread.id)?.is_shared else thread.is_shared
   live decision = calls.deciding_on(thread.reply?.text)
 
   <label class="share end">

@@ -52,7 +52,9 @@ view PeopleTable(everyone: List<Person>, all_teams: List<Team>, is_admin: Bool) 
           "name" => <NameCell person={person}/>
           "role" => "{person.role.title}"
           "team" => <TeamSelect person={person} all_teams={all_teams}/>
-          else => if person.may_change { <PersonMenu person={person} is_admin={is_admin} on.rename={@renaming_id = person.id}/> }
+          else => if person.may_change {
+            <PersonMenu person={person} is_admin={is_admin} on.rename={@renaming_id = person.id}/>
+          }
         }
       }
     </data_table.Table>
@@ -108,7 +110,9 @@ view PersonMenu(person: Person, is_admin: Bool, on.rename) {
 
   <menus.Menu class="ghost icon small" aria-label="Manage {person.name}">
     view label() { <Icon name={icons.ellipsis}/> }
-    if person.may_rename { <menus.MenuItem on.click={on.rename()}>"Rename"</menus.MenuItem> }
+    if person.may_rename {
+      <menus.MenuItem on.click={on.rename()}>"Rename"</menus.MenuItem>
+    }
     for role in Role.all if is_admin and role != person.role {
       <menus.MenuItem on.click={await give_role(role)}>"Make {role.name}"</menus.MenuItem>
     }
