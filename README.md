@@ -2,7 +2,7 @@
 
 A staff notice board where acknowledging a notice means answering one question about it. The wrong answers show its writer what was unclear.
 
-Managers post to everyone or to some teams. They see who is outstanding and which wrong choice drew the most first attempts, and they clarify, reply and send reminders. Staff answer, try again if they must, and ask underneath. NOTES.md has the rules.
+Managers post to everyone or to some teams. They see who is outstanding and which wrong choice drew the most first attempts, and they clarify, reply and send reminders. Only they see that a notice is marked unclear. Staff answer, try again if they must, and ask underneath. NOTES.md has the rules.
 
 ## Starting it
 
@@ -34,7 +34,7 @@ These hold for every change that the server can save, even by a mutation that's 
 - A clarification always clears the mark, and nothing else does. It stays as it was written, for as long as its notice exists.
 - Only managers change notices, teams and names, and only its writer or an admin edits or deletes a notice.
 - A notice, a clarification, a comment and a reply are each saved under the account that sent them. An admin's edit leaves a notice under its writer's.
-- A comment only becomes shown to all by a manager's request to switch on Show to all for that comment. No other action can do it, or call the one that does.
+- A comment only becomes shown to all by a manager's request to switch on Show to all for that comment. No action outside src/sharing.stet can do it, or call the one there that does.
 - Staff only ask about a notice that's on their board. They can't reply, share a comment, or remove one that's a colleague's or has a reply. Nor can they add one while ten of theirs on that notice are waiting for a reply. The index that counts those is only tested.
 
 ### Replies are true to what's saved
@@ -44,6 +44,7 @@ These hold for every change that the server can save, even by a mutation that's 
 - A notice's screen is sent all of its clarifications. It, the board and the archive say that you've acknowledged just when you have.
 - A comment is accepted, and saved as written, just when you're staff, the notice is on your board and fewer than ten of yours are waiting there.
 - Show to all is only accepted from a screen that has the comment's current reply, and a reply from one that's right about whether it's shown to all. That those are otherwise accepted is only tested.
+- Rename, under People, is only accepted for a member of staff, and changes nothing but that person's name. That it's then accepted, and saves what was typed, is only tested.
 - The mark that a manager is sent with a notice is its own, on its screen, on the board and in the archive. Staff are never sent one.
 - The results count the saved first attempts at each choice, overall and between clarifications. They name every wrong choice that drew the most, and no other, and they name at least one if any first attempt went to a wrong choice.
 - Of the accounts that are staff and not disabled, those outstanding are just the ones whom the notice is for, and who haven't acknowledged it. Those listed as having acknowledged are just the ones who did.
@@ -57,7 +58,9 @@ The proofs don't cover those. A release won't start unless its counts match its 
 - That visitors are refused, and that staff are refused by the exports for managers.
 - That the whole server keeps its secrets, through every route that it has. Tests change the right choice, a colleague's pick, whether they've made one, or their comment, and compare what staff are sent. For the right choice, they also send every pick after a rewording, a clarification, an archiving and a change of teams.
 - That the marks, results, rosters and totals that the server sends match a plain model, through generated picks, changes of team and role, and crashes.
-- Reminders, who gets them and what they say, flags for news, due dates, removing a team, and accounts.
+- That the flags for news match a plain model, through generated clarifications, replies, crashes and jumps of the clock.
+- That the last release's data opens with its marks and unread news, and shows each team once. src/upgrade.tests uses a small data folder that it saved.
+- Reminders, who gets them and what they say, due dates, removing a team, and accounts, including that an invitation can't rename a manager.
 - That a manager's drafts are erased from the device when they sign out.
 - All that the page shows, including that it sends the choice that you pressed, and what happens with screens that are out of date, people who act at once, lost replies and crashes.
 
@@ -74,6 +77,6 @@ Stet's pages are experimental, and `stet doc KNOWN.pages` lists their known bugs
 For a hosting service, run `stet release --verify --target x86_64-linux-gnu` and then `stet deploy docker`, which adds a Dockerfile and out/backup. Ship everything in out/, and give it these settings. `stet doc DEPLOY BACKUPS` has the rest.
 - HOST=0.0.0.0 serves other machines, and PORT is 8080 by default. HOSTS lists the names that people call it by, separated by commas, such as notes.example.com or a router's nas.lan or nas.fritz.box. The server refuses any other, apart from an address or a local name such as localhost.
 - STET_BEHIND_PROXY=https says that a proxy in front of it handles TLS. With no proxy, as on a local network, set it to `none`. Passwords and cookies then travel unencrypted.
-- DATA is the folder that it saves in, which has to be on a disk that lasts. After the first start, set DATA_THERE=1, so that it won't start empty if that disk is missing. Back it up with `out/backup --from FOLDER --to NEW_FOLDER`, and never with cp.
+- DATA is the folder that it saves in, which has to be on a disk that lasts. After the first start, set DATA_THERE=1, so that it won't start empty if that disk is missing. Back it up with `out/backup --from FOLDER --to NEW_FOLDER`, and never with cp. Do that before an upgrade too, since an earlier release may refuse data that a later one has saved.
 - ADMIN_EMAIL and ADMIN_PASSWORD add an admin. Use an address that's yours, since its mail can reset the password. If no admin can sign in, a new address adds another.
 - SMTP is the mail relay's HOST:PORT, and SMTP_LOGIN is user:password@HOST if it needs a login. MAIL_FROM is the sender's address, and SITE_URL is where a mail's links lead.
