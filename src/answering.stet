@@ -67,7 +67,11 @@ export mutation pick(
     answer.wrong_choices.push(choice)
   }
 
+  spec made = answer
   db.answers.put((id, user.id), Private(user.id, answer))
+
+  // The proofs of the rules need to know what's inside the saved row.
+  prove identical(db.answer(id, user.id), some(made))
   is_right
 }
 
