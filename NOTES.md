@@ -7,9 +7,9 @@ None.
 
 ### Who may do what
 - **Visitors** can only sign in. Nobody joins without an invitation.
-- **Staff** read the notices that are for them, answer their questions, and ask about them underneath. They never see results, or a colleague's answers.
-- **Managers** read every notice and its results. They post, clarify, reply, remind and archive, and they invite staff, correct their names and put them in teams. Any of them may look after any notice, but only its writer may edit or delete it. They can see the right choice, so they never answer.
-- **Admins** are managers who also give out roles, and who may edit or delete another's notice.
+- **Staff** read the notices that are for them, answer their questions, and ask about them underneath. They never see results, a colleague's answers or anyone's record.
+- **Managers** read every notice and its results. They post, clarify, reply, remind and archive, and they invite staff, correct their names and put them in teams. Any of them may look after any notice, but only its writer may edit, revise or delete it. They can see the right choice, so they never answer.
+- **Admins** are managers who also give out roles, and who may edit, revise or delete another's notice.
 - Nothing that staff are sent depends on whether a colleague has tried, or was right. So only managers see the unclear mark.
 - What someone has asked is shown to all only because a manager switched on Show to all for it.
 - Staff can't rename anyone, and a manager's or an admin's name is changed only by that person.
@@ -28,16 +28,32 @@ None.
 - It stays marked until a manager adds a clarification, however many right answers follow. So does one that an earlier release marked.
 - A clarification is never changed or taken back, for as long as its notice exists.
 
+### Editions and records
+- Only a notice's latest edition can be on the board or be answered. A replaced one stays replaced, and can't be put back, edited, revised, clarified, asked about or reminded of.
+- An attempt or an acknowledgement counts only for the edition it was made on. Revising never changes or removes one, or the wording that it was made on.
+- No edition of a revised notice can be deleted.
+- Staff open only the editions that are for their team, and get no link to any other, and none of its wording. Acknowledging one edition reveals nothing that another holds back.
+- A person's record agrees with the roster of every notice on the board, and has each of their acknowledgements once. It shows nothing about picks or tries.
+- A spreadsheet shows any name or title in a record's download as text, in one cell, and never runs it as a formula.
+
 ## Other rules
-- A notice's title and text are fixed along with its question, so that what people acknowledged stays as it was. From then on it can be archived, but not deleted.
-- An admin's edit stays under the writer's name.
+- A notice's title, text and What changed are fixed along with its question, so that what people acknowledged stays as it was. From then on it can be archived or revised, but not deleted.
+- An admin's edit stays under the writer's name. A revision goes under the reviser's, so after an admin's, the earlier writer can't edit or revise the new edition.
+- A revision goes on the board, even if the edition that it replaces was archived. It starts with no attempts, acknowledgements, mark, clarifications, questions or reminder.
+- Every edition after the first has a What changed, of up to 300 characters. A first edition has none, and nor does a copy, which is an unrelated notice.
+- A revision is refused if the old edition was revised, edited or clarified since the form opened. After an edit or a clarification, the reviser can say that they've read it, and send what they typed. Archiving, a reminder, an answer or an edit that has been undone doesn't stop it.
+- An edition's screen tells you the last earlier edition that you acknowledged, and when, even if that one is no longer for your team. A replaced one links to the latest only if you may open that.
+- Managers can still reply to, show and remove what was asked on a replaced edition. What's waiting there counts toward the latest edition's "to reply to", while that's on the board.
+- Managers see the history on every notice, even one that has only its first edition.
+- A record lists acknowledgements by the time that they show, newest first. Nobody is outstanding there on an archived or replaced edition, though its own roster still says who hadn't acknowledged it.
+- In a download, a name or a title that has a digit, or could be taken for a formula, gets a ' in front, which some spreadsheets show. Otherwise "1 May" would become a date. Due is filled in on acknowledged rows too.
 - A question's choices have to differ by more than capitals or spacing.
 - An answer is refused, and isn't counted, if the notice was edited or clarified after the person's screen showed it.
 - A notice is for everyone, or for some teams. Each person is in one team at most, and gets its open notices as soon as they join it, even the old ones.
 - A post or an edit that names a team twice is refused. If an earlier release saved one, it's shown with each team once.
 - A notice's teams and due date can be changed at any time. A new due date can't be in the past, and an overdue notice can still be acknowledged.
 - Staff see what they have to acknowledge by its due date, and otherwise oldest first.
-- A team can only be removed while no person or notice uses it. A form that had it ticked shows it as removed, and can't be saved until it's unticked.
+- A team can only be removed while no person or notice uses it, and that includes a replaced edition. A form that had it ticked shows it as removed, and can't be saved until it's unticked.
 - Managers see who has acknowledged, and totals of first attempts, but no list of who picked what. With few answers they could work it out, so answers aren't anonymous.
 - Someone who is disabled, promoted or moved to another team is no longer outstanding. Their first attempt still counts, and their acknowledgement stays. Someone who has only been invited is outstanding.
 - A former manager answers like anyone else, even on a notice that they wrote, and their first attempt counts.
@@ -47,7 +63,7 @@ None.
 - A reply is refused if Show to all was switched while it was being written, and Show to all is refused if the reply has changed since it was shown. Either can be sent again. Hiding always works.
 - Each person can have ten questions waiting for a reply on a notice. They can ask another once one has a reply, or is removed. Managers have no quota.
 - Each thing that's asked gets one reply, which any manager can correct. Its asker can remove it until then, and a manager can at any time.
-- A clarification doesn't undo anyone's acknowledgement. Those who had acknowledged see it flagged on their board, or in the archive, until they open the notice, and so does someone who gets a new or corrected reply. That holds whatever the server's clock does. If there's both, the flag names the later one.
+- A clarification doesn't undo anyone's acknowledgement. Those who had acknowledged see it flagged on their board, or in the archive, until they open the notice, and so does someone who gets a new or corrected reply. That holds whatever the server's clock does. If there's both, the flag names the later one. The Archive tab has a dot while anything there is flagged.
 - A half-written notice is kept on its writer's device until they sign out, their session expires or someone else signs in there.
 - Posting sends no email. A manager can email a notice's outstanding people, once an hour at most. If mail is held up, only those who are still outstanding get it, and only once.
 - A manager can correct the name of any member of staff, whether they've joined or not. The new name shows wherever the old one did, and their answers, team and sign-in stay as they were. Names needn't differ.
