@@ -18,12 +18,19 @@ with scenarios, test_tabs
 
 const old_data = embed "old_data/"
 
-// The scene gets Maya, and the ids of the fridge notice and of "Knives".
-fn play_upgraded(scene: fn(TestClient, Text, Text)) {
-  paths: List<Text> = old_data.map(((name, _)) => "data/{name.replace(".gz", "")}")
-  contents = old_data.map(((_, packed)) => gzip.decompress(packed, max_output: 1_000_000))
+// Starts the server on a data folder whose files are gzipped.
+pub fn play_on_packed(packed_files: [(Str, [u8])], scene: fn()) {
+  paths: List<Text> = packed_files.map(((name, _)) => "data/{name.replace(".gz", "")}")
+  contents = packed_files.map(((_, packed)) => gzip.decompress(packed, max_output: 1_000_000))
   play_on(List.filled_by(paths.size, i => (paths[i][..], contents[i][..])), () => {
     wait(48h)  // Each scene uses the same idempotency keys, so the saved ones have to expire.
+    scene()
+  })
+}
+
+// The scene gets Maya, and the ids of the fridge notice and of "Knives".
+fn play_upgraded(scene: fn(TestClient, Text, Text)) {
+  play_on_packed(old_data, () => {
     maya = signed_in("maya")
     [knives, fridge] = maya.send(Server.board.mine()) else panic("it has two notices")
     scene(maya, fridge.id, knives.id)
