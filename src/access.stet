@@ -60,11 +60,18 @@ pub fn notice_to_ask_about(db: State, user: User, id: Str) -> Notice {
 
 // An archived notice can only be read.
 pub fn still_open(take found: Notice) -> Notice {
+  check_is_latest(found)
   if found.is_archived {
     fail calls.invalid("This notice has been archived, so nothing more can be added to it.")
   }
 
   found
+}
+
+pub fn check_is_latest(found: Notice) {
+  if found.is_replaced() {
+    fail calls.invalid("This edition has been replaced by a later one.")
+  }
 }
 
 // Any manager may look after any notice.
@@ -76,13 +83,15 @@ pub fn may_rewrite(user_id: Str, role: Int, found: Notice) -> Bool {
   roles.is_admin(role) or (roles.is_manager(role) and found.writer_id == user_id)
 }
 
-// Returns the notice if `manager` may edit or delete it. It asks `tx` who that is, as the rules do.
+// Returns the notice if `manager` may edit, revise or delete it. It asks `tx` who that is, as the
+// rules do.
 pub fn notice_to_rewrite(db: State, manager: Manager, tx: Tx, id: Str) -> Notice {
   found = managed_notice(db, manager, id)
   if not may_rewrite(tx.user_id, tx.role, found) {
-    fail calls.forbidden("Only its writer or an admin can edit or delete a notice.")
+    fail calls.forbidden("Only its writer or an admin can edit, revise or delete a notice.")
   }
 
+  check_is_latest(found)
   found
 }
 

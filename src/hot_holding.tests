@@ -1,4 +1,5 @@
 // The scene that the tests of editions and records start from.
+import calls { ExportCall, Seen }
 import test_tabs { css }
 import server/scenarios { TestClient, wait }
 import ./account { signed_in }
@@ -7,7 +8,8 @@ import ./discussion { asks }
 import ./fixtures { new_manager, picks }
 import ./main { play }
 import ./people { invited }
-import ./posting { Details }
+import ./posting { Details, Original }
+import ./reading
 import ./saved/notice_rows { Addressing, Choice, Wording }
 import ./teams
 import ./upgrade { play_on_packed }
@@ -56,6 +58,26 @@ pub fn hot_holding() -> Shop {
   expect not picks(cy, first, two_hours)
   wait(1h)
   Shop { maya, noor, ann, bo, cy, di, first }
+}
+
+// The notice as `manager` would find it in the form, with two hours made right.
+pub fn two_hour_limit(manager: TestClient, id: Str) -> Details {
+  var typed = manager.send(Server.posting.details(id))
+  typed.right_choice = two_hours
+  typed.wording.what_changed = "The limit is now two hours"
+  typed
+}
+
+// The call that revises a notice, as `manager` sees it now.
+pub fn revising(manager: TestClient, id: Str, typed: Details) -> ExportCall<Text> {
+  details = manager.send(Server.posting.details(id))
+  round = manager.send(Server.reading.open(id)).version.round
+  Server.posting.revise(id, Seen.of(Original { details, round }), typed)
+}
+
+// Returns the id of the next edition, in which two hours is right.
+pub fn revises(manager: TestClient, id: Str) -> Text {
+  manager.send(revising(manager, id, two_hour_limit(manager, id)))
 }
 
 // The release with layout 0004, which had no editions, saved this after `hot_holding()`.

@@ -43,8 +43,14 @@ claim never uses access.is_right except [answering.pick]
 claim never uses access.has_acknowledged except [reminders.deliver]
 
 // A manager's mutation could copy a right choice to where staff would see it, or work it out from
-// the attempts. The only mutation that's listed here is `update`, and privacy.stet covers that.
-claim never uses access.right_choice except [posting.details, posting.update, results.of]
+// the attempts. The only mutations here are `update` and `revise`, and privacy.stet covers those.
+claim never uses access.right_choice except [
+  posting.details,
+  posting.update,
+  posting.revise,
+  results.of,
+]
+
 claim never uses access.first_attempts except [results.of]
 
 // The rules only let a comment be shared along with `switch_on`. No other action can call that,

@@ -1,11 +1,11 @@
-// How managers post notices, and edit or delete them.
+// How managers post notices, and edit, revise or delete them.
 import calls { Edit, Seen }
 import time
 import server/backend { Tx }
 import server/private_rows { Private }
 import ./access
 import ./roles { Manager }
-import ./saved/notice_rows { Addressing, Notice, Wording }
+import ./saved/notice_rows { Addressing, Notice, Revision, Wording }
 import ./state { State }
 import ./teams
 
@@ -30,7 +30,61 @@ export query has_been_tried(_: Manager, db: State, id: Text) -> Bool { db.has_be
 export mutation post(_: Manager, edit db: State, edit tx: Tx, typed: Details) -> Text {
   claim if succeeds { typed.are_saved(db, result) }
 
+  add_edition(edit db, edit tx, typed, none)
+}
+
+// What a manager had in front of them when they began a revision. `round` is how many
+// clarifications it had.
+pub data Original { details: Details, round: Int }
+
+// Posts the next edition in place of this one, and returns its id.
+export mutation revise(
+  manager: Manager,
+  edit db: State,
+  edit tx: Tx,
+  id: Text,
+  seen: Seen<Original>,
+  typed: Details,
+) -> Text {
+  claim if succeeds { typed.are_saved(db, result) }
+  claim if succeeds {
+    db.notices.row(id)?.replaced_by == result
+      and db.notices.row(result) is some(next)
+      and next.writer_id == tx.user_id
+      and not next.is_archived
+      and next.clarifications.size == 0
+  }
+
+  // Nobody replaces an edit or a clarification that they haven't seen.
+  claim if succeeds and (old db).notices.row(id) is some(saved) {
+    seen.value.details.wording == saved.wording
+      and seen.value.details.right_choice == (old db).right_choice(id)
+      and seen.value.details.addressing.due == saved.addressing.due
+      and seen.value.round == saved.clarifications.size
+  }
+
+  // No attempt, acknowledgement, count or comment is moved, copied or lost.
+  claim identical(db, State { ..old db, notices: db.notices, right_choices: db.right_choices })
+
+  notice = access.notice_to_rewrite(db, manager, tx, id)
+  seen.check_unchanged(
+    Original { details: saved_details(db, manager, id), round: notice.round() },
+    message: "This notice has been edited or clarified since you began. Read it before you replace it.",
+  )
+  revision = Revision {
+    edition: notice.edition() + 1,
+    first_id: notice.first_id(id),
+    previous_id: id,
+  }
+
+  next_id = add_edition(edit db, edit tx, typed, revision)
+  db.notices.put(id, Notice { ..notice, is_archived: true, replaced_by: next_id })
+  next_id
+}
+
+fn add_edition(edit db: State, edit tx: Tx, typed: Details, revision: Revision?) -> Text {
   right_choice = checked_right_choice(typed)
+  check_what_changed(typed.wording, revision)
   check_addressing(db, typed.addressing, none, tx.now)
   id = tx.new_id()
   db.notices.insert(id, Notice {
@@ -38,6 +92,7 @@ export mutation post(_: Manager, edit db: State, edit tx: Tx, typed: Details) ->
     addressing: typed.addressing,
     writer_id: tx.user_id,
     posted_at: tx.now,
+    revision,
   })
 
   db.right_choices.insert(id, Private(tx.user_id, right_choice))
@@ -63,6 +118,7 @@ export mutation update(
 
   (notice, saved) = (access.notice_to_rewrite(db, manager, tx, id), saved_details(db, manager, id))
   typed = change.over(saved)
+  check_what_changed(typed.wording, notice.revision)
   check_addressing(db, typed.addressing, saved.addressing.due, tx.now)
   if typed.wording != saved.wording or typed.right_choice != saved.right_choice {
     check_untried(db, id)
@@ -81,7 +137,12 @@ export mutation delete(
   seen: Seen<Wording>,
 ) {
   if not db.notices.has(id) { return }
-  seen.check_unchanged(access.notice_to_rewrite(db, manager, tx, id).wording)
+  notice = access.notice_to_rewrite(db, manager, tx, id)
+  seen.check_unchanged(notice.wording)
+  if notice.has_other_editions() {
+    fail calls.invalid("A notice that has been revised can't be deleted. You can archive it.")
+  }
+
   check_untried(db, id)
   db.notices.remove(id)
   db.right_choices.remove(id)
@@ -101,8 +162,18 @@ export mutation delete(
 fn check_untried(db: State, id: Str) {
   if db.has_been_tried(id) {
     fail calls.invalid(
-      "Someone has tried this question, so the notice can't be reworded or deleted. You can clarify it, or archive it."
+      "Someone has tried this question, so the notice can't be reworded or deleted. You can clarify it, revise it, or archive it."
     )
+  }
+}
+
+fn check_what_changed(typed: Wording, revision: Revision?) {
+  if revision is not none and typed.what_changed is none {
+    fail calls.invalid("Say what changed, in up to 300 characters.")
+  }
+
+  if revision is none and typed.what_changed is not none {
+    fail calls.invalid("Only a revision can say what changed.")
   }
 }
 

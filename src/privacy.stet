@@ -9,7 +9,7 @@ import ./answering
 import ./board
 import ./discussion
 import ./news
-import ./posting { Details }
+import ./posting { Details, Original }
 import ./reading
 import ./roles { Manager, Role }
 import ./saved/news_rows { Stamp }
@@ -249,6 +249,36 @@ pub fn editing_hides_the_right_choice(
     other,
     tx,
     (db, own_tx) => posting.update(manager, edit db, edit own_tx, id, other_change),
+  )
+  proof_only(
+    first is :refused(_) or second is :refused(_) or look_alike(one_after, other_after, reader)
+  )
+}
+
+pub fn revising_hides_the_right_choice(
+  one: State,
+  other: State,
+  manager: Manager,
+  reader: User,
+  tx: Tx,
+  id: Text,
+  seen: (Seen<Original>, Seen<Original>),
+  typed: Details,
+  right_choice: Int?,
+) -> ProofOnly<Bool> fails nothing {
+  proved require look_alike(one, other, reader)
+  claim result
+
+  retyped = Details { ..typed, right_choice }
+  (first, one_after) = try_out(
+    one,
+    tx,
+    (db, own_tx) => posting.revise(manager, edit db, edit own_tx, id, seen.0, typed),
+  )
+  (second, other_after) = try_out(
+    other,
+    tx,
+    (db, own_tx) => posting.revise(manager, edit db, edit own_tx, id, seen.1, retyped),
   )
   proof_only(
     first is :refused(_) or second is :refused(_) or look_alike(one_after, other_after, reader)

@@ -54,7 +54,7 @@ export query open(user: User, db: State, id: Text) -> ShownNotice {
 
   notice = access.notice(db, user, id)
   answer = access.own_answer(db, user, id)
-  may_edit = access.may_rewrite(user.id, user.role, notice)
+  may_edit = access.may_rewrite(user.id, user.role, notice) and not notice.is_replaced()
   ShownNotice {
     id,
     version: notice.version(),
@@ -68,7 +68,7 @@ export query open(user: User, db: State, id: Text) -> ShownNotice {
     is_unclear: access.sees_as_unclear(db, user, id, notice),
     is_archived: notice.is_archived,
     may_edit,
-    may_delete: may_edit and not db.has_been_tried(id),
+    may_delete: may_edit and not notice.has_other_editions() and not db.has_been_tried(id),
     wrong_choices: answer?.wrong_choices else [],
     acknowledgement: answer?.acknowledgement,
     unread: news.unread(db, user, id, notice),

@@ -40,5 +40,7 @@ export mutation clarify(
 }
 
 export mutation set_archived(manager: Manager, edit db: State, id: Text, is_archived: Bool) {
-  db.notices.put(id, Notice { ..access.managed_notice(db, manager, id), is_archived })
+  notice = access.managed_notice(db, manager, id)
+  if not is_archived { access.check_is_latest(notice) }
+  db.notices.put(id, Notice { ..notice, is_archived })
 }
