@@ -4,6 +4,7 @@ import server/saved_state { Tx }
 import ./roles
 import ./saved/answer_rows { Answer }
 import ./saved/comment_rows { Comment }
+import ./saved/notice_rows { Notice, Revision }
 import ./state { State }
 
 pub fn only_managers_give_names(before: State, after: State, tx: Tx) -> Bool {
@@ -47,7 +48,8 @@ pub fn only_writers_rewrite(before: State, after: State, tx: Tx) -> Bool {
       notice.writer_id == tx.user_id
         or (new_notice?.wording == notice.wording
           and new_notice?.addressing == notice.addressing
-          and new_notice?.writer_id == notice.writer_id)
+          and new_notice?.writer_id == notice.writer_id
+          and new_notice?.replaced_by == notice.replaced_by)
     })
       and after.right_choices.all_changes(before.right_choices, (id, _, _) => {
         notice = before.notices.get(id) else return true
@@ -90,6 +92,43 @@ pub fn tried_questions_stay(before: State, after: State) -> Bool {
     and after.right_choices.all_changes(before.right_choices, (id, old_choice, _) => {
       old_choice is none or not after.has_been_tried(id)
     })
+}
+
+// That holds even if nobody tried it. A Notice's type keeps a replaced one in the archive.
+pub fn replaced_editions_stay(before: State, after: State) -> Bool {
+  after.notices.all_changes(before.notices, (_, old_notice, new_notice) => {
+    old_notice?.replaced_by is none or new_notice == old_notice
+  })
+    and after.right_choices.all_changes(
+      before.right_choices,
+      (id, _, _) => before.notices.get(id)?.replaced_by is none,
+    )
+}
+
+// A later edition is only added in the change that replaces the latest. It then keeps its number
+// and its place, and isn't removed.
+pub fn editions_follow_in_order(before: State, after: State) -> Bool {
+  after.notices.all_changes(before.notices, (id, old_notice, new_notice) => {
+    if old_notice is some(notice) { return new_notice?.revision == notice.revision }
+    Revision { edition, first_id, previous_id } = new_notice?.revision else return true
+    previous = before.notices.get(previous_id) else return false
+    previous.replaced_by is none
+      and after.notices.get(previous_id)?.replaced_by == id
+      and edition - 1 == (previous.revision?.edition else 1)
+      and first_id == (previous.revision?.first_id else previous_id)
+  })
+}
+
+// An edition is only replaced in the change that adds the next, which leaves the rest of it alone.
+pub fn only_revising_replaces(before: State, after: State) -> Bool {
+  after.notices.all_changes(before.notices, (id, old_notice, new_notice) => {
+    next_id = new_notice?.replaced_by else return true
+    notice = old_notice else return false
+    notice.replaced_by == next_id
+      or (new_notice == Notice { ..notice, is_archived: true, replaced_by: next_id }
+        and not before.notices.has(next_id)
+        and after.notices.get(next_id)?.revision?.previous_id == id)
+  })
 }
 
 pub fn answers_are_own(before: State, after: State, tx: Tx) -> Bool {

@@ -187,7 +187,7 @@ pub State is saved_state.Stored {
     proved require kept_speakers
 
     kept_rewriting = tx.keeps_rule(
-      "only its writer or an admin can edit or delete a notice",
+      "only its writer or an admin can edit, revise or delete a notice",
       rules.only_writers_rewrite(before, after, tx),
     )
     proved require kept_rewriting
@@ -207,6 +207,22 @@ pub State is saved_state.Stored {
       rules.tried_questions_stay(before, after),
     )
     proved require kept_questions
+
+    kept_replaced =
+      tx.keeps_rule("a replaced edition never changes", rules.replaced_editions_stay(before, after))
+    proved require kept_replaced
+
+    kept_editions = tx.keeps_rule(
+      "a new edition replaces the latest, and keeps its place",
+      rules.editions_follow_in_order(before, after),
+    )
+    proved require kept_editions
+
+    kept_replacing = tx.keeps_rule(
+      "an edition is only replaced by its next, and is left as it was",
+      rules.only_revising_replaces(before, after),
+    )
+    proved require kept_replacing
 
     kept_own_answers =
       tx.keeps_rule("nobody can answer for someone else", rules.answers_are_own(before, after, tx))

@@ -3,7 +3,7 @@
 import ./fixtures { at_closing, at_opening, every_four_hours, fridge_notice }
 import ./saved/answer_rows { Acknowledgement, FirstAttempt }
 import ./saved/comment_rows { Reply }
-import ./saved/notice_rows { Clarification }
+import ./saved/notice_rows { Clarification, Revision }
 
 // Maya has posted two notices. Ann got "tried" right, Bo got it wrong, and Maya then clarified it.
 // Ann has asked about it, and Maya has replied.
@@ -74,6 +74,31 @@ fn share(edit db: State, comment_id: Str) {
   _ = db.comments.update(("tried", comment_id), comment => { comment.is_shared = true })
 }
 
+// Adds an edition with the id "next", and replaces nothing.
+fn add_edition(edit db: State, writer_id: Str, revision: Revision) {
+  var details = fridge_notice()
+  details.wording.what_changed = "It's clearer."
+  db.notices.put("next", Notice {
+    wording: details.wording,
+    addressing: details.addressing,
+    writer_id,
+    posted_at: Moment.epoch(),
+    revision,
+  })
+
+  db.right_choices.put("next", Private(writer_id, every_four_hours))
+}
+
+fn mark_replaced(edit db: State, id: Str, next_id: Str) {
+  notice = db.notices.get(id) else panic("it's in the sample")
+  db.notices.put(id, Notice { ..notice, is_archived: true, replaced_by: next_id })
+}
+
+fn revise(edit db: State, writer_id: Str, id: Str) {
+  add_edition(edit db, writer_id, Revision { edition: 2, first_id: id, previous_id: id })
+  mark_replaced(edit db, id, "next")
+}
+
 test "only a manager can set a name" {
   rule = "only a manager can set a name"
   expect broken_by("maya", db => db.names.put("ann", "Bo")) is none
@@ -117,7 +142,7 @@ test "nobody can ask or reply in someone else's name" {
   expect broken_by_comment("maya", comment => { comment.asker_id = "bo" }) == rule
 }
 
-test "only its writer or an admin can edit or delete a notice" {
+test "only its writer or an admin can edit, revise or delete a notice" {
   user_id = each("maya", "ines", "omar")
   broken = [
     broken_by_notice(user_id, "fresh", notice => { notice.wording.title = "Fridge log" }),
@@ -125,10 +150,11 @@ test "only its writer or an admin can edit or delete a notice" {
     broken_by_notice(user_id, "fresh", notice => { notice.writer_id = user_id }),
     broken_by(user_id, db => db.right_choices.put("fresh", Private("maya", at_closing))),
     broken_by(user_id, db => db.notices.remove("fresh")),
+    broken_by(user_id, db => revise(edit db, user_id, "tried")),
   ]
   for rule in broken {
     expect if user_id == "omar" {
-      rule == "only its writer or an admin can edit or delete a notice"
+      rule == "only its writer or an admin can edit, revise or delete a notice"
     } else {
       rule is none
     }
@@ -169,6 +195,64 @@ test "a question that has been tried can't change" {
       rule == "a question that has been tried can't change"
     }
   }
+}
+
+test "a replaced edition never changes" {
+  rule = "a replaced edition never changes"
+  var before = sample()
+  revise(edit before, "maya", "fresh")
+  saved = before.notices.get("fresh") else panic("it's in the sample")
+  added = Clarification { text: "All day.", writer_id: "maya", at: Moment.epoch() }
+  for changed in [
+    Notice { ..saved, is_archived: false, replaced_by: none },
+    Notice { ..saved, replaced_by: "tried" },
+    Notice { ..saved, wording: fridge_notice(title: "Fridge log").wording },
+    Notice { ..saved, clarifications: [added] },
+    Notice { ..saved, reminded_at: Moment.epoch() },
+  ] {
+    expect broken_in(before, "maya", db => db.notices.put("fresh", changed)) == rule
+  }
+
+  expect broken_in(before, "maya", db => db.notices.remove("fresh")) == rule
+  expect broken_in(before, "maya", db => db.right_choices.put("fresh", Private("maya", at_closing)))
+    == rule
+}
+
+test "a new edition replaces the latest, and keeps its place" {
+  rule = "a new edition replaces the latest, and keeps its place"
+  second = Revision { edition: 2, first_id: "tried", previous_id: "tried" }
+  expect broken_by("maya", db => add_edition(edit db, "maya", second)) == rule
+  for misplaced in [Revision { ..second, edition: 3 }, Revision { ..second, first_id: "fresh" }] {
+    expect broken_by("maya", db => {
+      add_edition(edit db, "maya", misplaced)
+      mark_replaced(edit db, "tried", "next")
+    }) == rule
+  }
+
+  var before = sample()
+  revise(edit before, "maya", "tried")
+  saved = before.notices.get("next") else panic("it was just added")
+  expect broken_in(before, "maya", db => db.notices.remove("next")) == rule
+  renumbered = Notice { ..saved, revision: Revision { ..second, edition: 3 } }
+  expect broken_in(before, "maya", db => db.notices.put("next", renumbered)) == rule
+  expect broken_in(before, "maya", db => {
+    db.notices.put("rival", saved)
+    db.right_choices.put("rival", Private("maya", every_four_hours))
+  }) == rule
+}
+
+test "an edition is only replaced by its next, and is left as it was" {
+  rule = "an edition is only replaced by its next, and is left as it was"
+  expect broken_by("maya", db => mark_replaced(edit db, "tried", each("fresh", "missing"))) == rule
+  expect broken_by("maya", db => {
+    revise(edit db, "maya", "tried")
+    mark_replaced(edit db, "fresh", "next")
+  }) == rule
+
+  expect broken_by("maya", db => {
+    revise(edit db, "maya", "fresh")
+    _ = db.notices.update("fresh", notice => { notice.wording.title = "Fridge log" })
+  }) == rule
 }
 
 test "you acknowledge for yourself, with the right choice, and for good" {
