@@ -38,8 +38,19 @@ const no_such_notice = "That notice isn't on your board. It may have been delete
 
 pub fn notice(db: State, user: User, id: Str) -> Notice {
   found = db.notices.get(id) else fail calls.not_found(no_such_notice)
-  if roles.is_manager(user.role) or is_for(found, db.team_of.get(user.id)) { return found }
+  if may_open(db, user, found) { return found }
   fail calls.not_found(no_such_notice)
+}
+
+fn may_open(db: State, user: User, found: Notice) -> Bool {
+  roles.is_manager(user.role) or is_for(found, db.team_of.get(user.id))
+}
+
+// The id of the latest edition, if this one has been replaced and `user` may open that.
+pub fn latest_id(db: State, user: User, id: Str, found: Notice) -> Text? {
+  if not found.is_replaced() { return none }
+  last_id = try db.edition_ids(id, found).last()
+  if may_open(db, user, try db.notices.get(last_id)) { last_id } else { none }
 }
 
 pub fn notice_to_answer(db: State, user: User, id: Str) -> Notice {

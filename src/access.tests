@@ -8,6 +8,7 @@ import ./fixtures {
   at_closing, at_opening, clarifying, every_four_hours, fridge_notice, new_manager, picking, picks,
   posted,
 }
+import ./hot_holding { revising, two_hour_limit }
 import ./main { play }
 import ./people { invited }
 import ./posting { Details }
@@ -149,6 +150,47 @@ test "a colleague can't pass on the right choice by asking about it" with scenar
     )
     expect not picks(ann, id, at_opening)
   })
+}
+
+// The notice goes from Ann's team to Di's, and the secret is the wording of the other's edition.
+test "staff can't tell what an edition that's for another team says" with scenarios {
+  set_time_limit(5m)
+  hidden_edition = each(1, 2)
+  two_worlds.run(play, worlds => {
+    (maya, (ann, ann_id), (di, di_id)) = (new_manager("maya"), invited("ann"), invited("di"))
+    (kitchen, counter) =
+      (maya.send(Server.teams.add("Kitchen")), maya.send(Server.teams.add("Counter")))
+    maya.send(Server.teams.assign(ann_id, kitchen))
+    maya.send(Server.teams.assign(di_id, counter))
+    first = maya.send(Server.posting.post(fixtures.for_teams("Knives", [kitchen])))
+    var next = two_hour_limit(maya, first)
+    next.addressing.team_ids = [counter]
+
+    if hidden_edition == 2 {
+      _ = (picks(ann, first, every_four_hours), asks(ann, first, "Why?"))
+    }
+
+    id = if hidden_edition == 1 { copy first } else { maya.send(revising(maya, first, next)) }
+    saved = maya.send(Server.posting.details(id))
+    _ = worlds.secretly_either(
+      owner: maya,
+      outsiders: [if hidden_edition == 1 { di } else { ann }],
+      () => maya.post_call(Server.posting.update(id, Edit.of(saved, saying(saved, "Yes")))),
+      () => maya.post_call(Server.posting.update(id, Edit.of(saved, saying(saved, "No")))),
+    )
+    if hidden_edition == 1 {
+      expect picks(di, maya.send(revising(maya, first, next)), every_four_hours)
+    }
+  })
+}
+
+// The notice with this word in each part of its wording.
+fn saying(take typed: Details, word: Str) -> Details {
+  edit wording = typed.wording
+  (wording.title, wording.body, wording.prompt) = ("{word} title", "{word} text", "{word}?")
+  wording.choices[0].text = "{word} choice"
+  if wording.what_changed is not none { wording.what_changed = "{word} change" }
+  typed
 }
 
 // List what a lower role may use after `except`, so that a route that's added later is refused too.

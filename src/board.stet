@@ -16,6 +16,8 @@ import ./teams
 pub data Card {
   key id: Text,
   title: Text,
+  edition: Int,
+  is_replaced: Bool,
   excerpt: Text,
   writer: Text,
   posted_at: Moment,
@@ -102,6 +104,8 @@ fn card_for(db: State, user: User, id: Str, notice: Notice) -> Card {
   Card {
     id,
     title: notice.wording.title,
+    edition: notice.edition(),
+    is_replaced: notice.is_replaced(),
     excerpt: notice.wording.body.first_bytes(excerpt_bytes),
     writer: account.name_of(db, notice.writer_id),
     posted_at: notice.posted_at,

@@ -19,7 +19,7 @@ pub fn invited(name: Str, role: Role = :staff) -> (TestClient, Text) {
   (signed_in(name), id_of(admin, name))
 }
 
-fn id_of(manager: TestClient, name: Str) -> Text {
+pub fn id_of(manager: TestClient, name: Str) -> Text {
   everyone = manager.send(Server.people.list())
   copy (everyone.first_where(it => it.email == address_of(name)) else panic("not listed")).id
 }

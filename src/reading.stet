@@ -5,7 +5,7 @@ import ./access
 import ./account
 import ./news { News }
 import ./saved/answer_rows { Acknowledgement }
-import ./saved/notice_rows { Message, Version }
+import ./saved/notice_rows { Message, Notice, Version }
 import ./state { State }
 import ./teams
 
@@ -15,10 +15,14 @@ pub fn signed(db: State, text: Message, writer_id: Str, at: Moment) -> SignedTex
   SignedText { text, writer: account.name_of(db, writer_id), at }
 }
 
-// `wrong_choices` and `acknowledgement` are the reader's own. For staff, `is_unclear` is false.
+// This has no id or wording, since that edition may no longer be for the reader's team.
+pub data EarlierAcknowledgement { edition: Int, at: Moment }
+
+// `wrong_choices` and both acknowledgements are the reader's own. For staff, `is_unclear` is false.
 pub data ShownNotice {
   id: Text,
   version: Version,
+  edition: Int,
   writer: Text,
   posted_at: Moment,
   audience: Text,
@@ -26,10 +30,13 @@ pub data ShownNotice {
   clarifications: List<SignedText>,
   is_unclear: Bool,
   is_archived: Bool,
+  is_replaced: Bool,
+  latest_id: Text?,
   may_edit: Bool,
   may_delete: Bool,
   wrong_choices: List<Int>,
   acknowledgement: Acknowledgement?,
+  acknowledged_earlier: EarlierAcknowledgement?,
   unread: News?,
 }
 
@@ -52,12 +59,16 @@ export query open(user: User, db: State, id: Text) -> ShownNotice {
     result.acknowledgement == db.answer(id, user.id)?.acknowledgement
   }
 
+  // Nobody gets a link to an edition that isn't for them.
+  claim if succeeds and result.latest_id is some(latest_id) { db.is_readable_by(latest_id, user) }
+
   notice = access.notice(db, user, id)
   answer = access.own_answer(db, user, id)
   may_edit = access.may_rewrite(user.id, user.role, notice) and not notice.is_replaced()
   ShownNotice {
     id,
     version: notice.version(),
+    edition: notice.edition(),
     writer: account.name_of(db, notice.writer_id),
     posted_at: notice.posted_at,
     audience: teams.audience(db, notice),
@@ -67,10 +78,23 @@ export query open(user: User, db: State, id: Text) -> ShownNotice {
     ),
     is_unclear: access.sees_as_unclear(db, user, id, notice),
     is_archived: notice.is_archived,
+    is_replaced: notice.is_replaced(),
+    latest_id: access.latest_id(db, user, id, notice),
     may_edit,
     may_delete: may_edit and not notice.has_other_editions() and not db.has_been_tried(id),
     wrong_choices: answer?.wrong_choices else [],
     acknowledgement: answer?.acknowledgement,
+    acknowledged_earlier: acknowledged_earlier(db, user, id, notice),
     unread: news.unread(db, user, id, notice),
   }
+}
+
+// The last edition before this one that `user` acknowledged.
+fn acknowledged_earlier(db: State, user: User, id: Str, notice: Notice) -> EarlierAcknowledgement? {
+  db.edition_ids(id, notice)
+    .filter_map(other_id => {
+      at = try access.own_answer(db, user, other_id)?.acknowledgement?.at
+      some(EarlierAcknowledgement { edition: try db.notices.get(other_id)?.edition(), at })
+    })
+    .last_where(it => it.edition < notice.edition())
 }

@@ -25,7 +25,7 @@ pub type State {
   pub names: store.Table<Text, UserName> = store.Table(),
   pub teams: store.Table<Text, TeamName> = store.Table(),  // by id
   pub team_of: store.Table<Text, Text> = store.Table(),    // a team's id, by user id
-  pub notices: store.Table<Text, Notice> = store.Table(),  // by id
+  pub notices: Notices = store.Table(),                    // by each edition's id
   // The id of each notice's right choice, which its writer owns.
   pub right_choices: store.Table<Text, Private<Int>> = store.Table(),
   // By the notice's id, and then that of the person who owns the answer.
@@ -43,6 +43,17 @@ pub type State {
 
 pub State is store.Tables
 
+pub type Notices = store.Table<Text, Notice, store.InMemory, NoticeIndexes>
+
+// `editions` goes by the first edition's id, and then the number.
+pub data NoticeIndexes { editions: store.Index<(Text, Int)> }
+
+pub NoticeIndexes is store.Indexes<Text, Notice> {
+  fn add_keys(edit self, id: Text, notice: Notice) {
+    @editions.add((notice.first_id(id), notice.edition()))
+  }
+}
+
 pub type Comments = store.Table<(Text, Text), Comment, store.InMemory, CommentIndexes>
 
 // `waiting` has the comments with no reply, by the notice's id and then the asker's.
@@ -55,6 +66,11 @@ pub CommentIndexes is store.Indexes<(Text, Text), Comment> {
 }
 
 pub fn State.team_name_of(self, user_id: Str) -> TeamName? { @teams.get(try @team_of.get(user_id)) }
+
+// The ids of all this notice's editions, oldest first.
+pub fn State.edition_ids(self, id: Str, notice: Notice) -> List<Text> {
+  @notices.all_by(it => it.editions).under(notice.first_id(id)).keys()
+}
 
 pub fn State.has_been_tried(self, notice_id: Str) -> Bool {
   // The rules and the code both call this, so only this claim would notice a mistake in it.

@@ -4,7 +4,7 @@ import extra/data_table
 import ../../src/account
 import ../../src/board
 import ./layout { Shell }
-import ./parts { NewsBadge }
+import ./parts { EditionBadges, NewsBadge }
 
 view ArchiveScreen() at "/archive" in Shell {
   live me = await Server.account.me()
@@ -33,6 +33,7 @@ view ArchiveScreen() at "/archive" in Shell {
         match field {
           "title" => <span class="row">
             <a class="row-link" href="/notices/{card.id}">{card.title}</a>
+            <EditionBadges edition={card.edition} is_replaced={card.is_replaced}/>
             <NewsBadge unread={card.unread}/>
           </span>
           "posted_at" => "{locale.moment_date(card.posted_at)}"

@@ -31,9 +31,11 @@ pub view ActionsMenu(notice: ShownNotice) {
       <menus.MenuLink href="/notices/{notice.id}/edit">"Edit"</menus.MenuLink>
     }
     <menus.MenuLink href="/notices/{notice.id}/copy">"Copy to a new notice"</menus.MenuLink>
-    <menus.MenuItem on.click={Server.upkeep.set_archived(notice.id, not notice.is_archived)}>
-      if notice.is_archived { "Put back on the board" } else { "Move to the archive" }
-    </menus.MenuItem>
+    if not notice.is_replaced {
+      <menus.MenuItem on.click={Server.upkeep.set_archived(notice.id, not notice.is_archived)}>
+        if notice.is_archived { "Put back on the board" } else { "Move to the archive" }
+      </menus.MenuItem>
+    }
     if notice.may_delete {
       <menus.MenuItem on.click={await delete()}>"Delete"</menus.MenuItem>
     }

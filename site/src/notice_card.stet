@@ -2,7 +2,7 @@
 import icons { Icon }
 import locale
 import ../../src/board { Card, Progress }
-import ./parts { Byline, DueBadge, NewsBadge, UnclearBadge }
+import ./parts { Byline, DueBadge, EditionBadges, NewsBadge, UnclearBadge }
 
 // A card that `is_done` takes less room, and leaves out its due date.
 pub view NoticeCard(card: Card, is_done: Bool, waiting: Int = 0, children: view()) {
@@ -12,6 +12,7 @@ pub view NoticeCard(card: Card, is_done: Bool, waiting: Int = 0, children: view(
     <Byline name={card.writer} at={card.posted_at}/>
     if not is_done { <p class="excerpt muted">{card.excerpt}</p> }
     <div class="row badges">
+      <EditionBadges edition={card.edition} is_replaced={card.is_replaced}/>
       if card.acknowledged_at is some(at) {
         <span class="badge success">
           <Icon name={icons.check}/>{locale.moment_date(at, :month_and_day)}

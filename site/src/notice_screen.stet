@@ -7,9 +7,10 @@ import ../../src/reading { ShownNotice, SignedText }
 import ../../src/results
 import ../../src/roster
 import ./discussion_panel { DiscussionPanel }
+import ./edition_notes { EditionNotes }
 import ./layout { Shell }
 import ./notice_actions { ActionsMenu, Clarify }
-import ./parts { Byline, DueBadge, UnclearBadge }
+import ./parts { Byline, DueBadge, EditionBadges, UnclearBadge }
 import ./question { Question }
 import ./results_panel { ResultsPanel, verdict }
 import ./roster_panel { RosterPanel }
@@ -35,6 +36,7 @@ view NoticeScreen(id: Text) at "/notices/{id}" in Shell {
 
 view StaffView(notice: ShownNotice, talk: Discussion) {
   <div class="reading stack">
+    <EditionNotes notice={notice}/>
     <Paper notice={notice} is_done={notice.acknowledgement is not none}/>
     if notice.acknowledgement is not none or not notice.is_archived { <Question notice={notice}/> }
     <DiscussionPanel notice={notice} talk={talk} is_manager={false}/>
@@ -45,6 +47,7 @@ view ManagerView(notice: ShownNotice, talk: Discussion) {
   live found = Server.results.of(notice.id)
   live people = Server.roster.of(notice.id)
 
+  <EditionNotes notice={notice}/>
   if notice.is_unclear and not notice.is_archived {
     <div class="alert warning">
       <Icon name={icons.triangle_alert}/>
@@ -81,9 +84,10 @@ view Paper(notice: ShownNotice, is_done: Bool, corner: view(), children: view())
   <article class="paper">
     <div class="row">
       <span class="eyebrow">"For: {notice.audience}"</span>
+      <EditionBadges edition={notice.edition} is_replaced={notice.is_replaced}/>
       if notice.is_unclear { <UnclearBadge/> }
       if notice.is_archived {
-        <span class="badge">"Archived"</span>
+        if not notice.is_replaced { <span class="badge">"Archived"</span> }
       } else if not is_done {
         <DueBadge due={notice.due}/>
       }

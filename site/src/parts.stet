@@ -31,6 +31,12 @@ pub view Byline(name: Str, at: Moment) {
   <span class="byline">"{name} · " <RelativeTime at={at} is_past={true}/></span>
 }
 
+// A notice that has never been revised needs no number.
+pub view EditionBadges(edition: Int, is_replaced: Bool) {
+  if edition > 1 or is_replaced { <span class="badge">"Edition {edition}"</span> }
+  if is_replaced { <span class="badge">"Replaced"</span> }
+}
+
 pub view UnclearBadge() {
   <span class="badge warning"><Icon name={icons.triangle_alert}/>"Unclear"</span>
 }
