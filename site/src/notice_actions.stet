@@ -29,6 +29,7 @@ pub view ActionsMenu(notice: ShownNotice) {
     view label() { "Manage" <Icon name={icons.chevron_down}/> }
     if notice.may_edit {
       <menus.MenuLink href="/notices/{notice.id}/edit">"Edit"</menus.MenuLink>
+      <menus.MenuLink href="/notices/{notice.id}/revise">"Revise"</menus.MenuLink>
     }
     <menus.MenuLink href="/notices/{notice.id}/copy">"Copy to a new notice"</menus.MenuLink>
     if not notice.is_replaced {

@@ -1,4 +1,5 @@
 textarea { min-height: 9rem }
+textarea.brief { min-height: 4.5rem }
 .choices { display: grid; gap: 0.5rem }
 .choice { display: grid; grid-template-columns: minmax(0, 1fr) auto auto; align-items: center; gap: 0.75rem }
 .choice > div > input { width: 100% }

@@ -8,9 +8,28 @@ import ../../src/teams { Team }
 import ./layout { Field }
 
 // `is_fixed` locks the wording and the right choice.
-pub view NoticeFields(edit details: Draft<Details>, all_teams: List<Team>, is_fixed: Bool) {
+pub view NoticeFields(
+  edit details: Draft<Details>,
+  all_teams: List<Team>,
+  is_fixed: Bool,
+  is_revision: Bool,
+) {
   <fieldset class="card stack" disabled={is_fixed} aria-labelledby="notice-heading">
     <h2 id="notice-heading">"The notice"</h2>
+    if is_revision {
+      <div>
+        <label>
+          "What changed"
+          <textarea
+            class="brief"
+            aria-label="What changed"
+            value={edit @details.wording.what_changed}
+            required
+          ></textarea>
+          <small>"Staff read this first, before they answer."</small>
+        </label>
+      </div>
+    }
     <Field label="Title" value={edit @details.wording.title} required/>
     <div>
       <label>

@@ -101,7 +101,7 @@ view Paper(notice: ShownNotice, is_done: Bool, corner: view(), children: view())
   </article>
 }
 
-view ClarificationNote(added: SignedText) {
+pub view ClarificationNote(added: SignedText) {
   <aside class="clarification">
     <strong class="eyebrow"><Icon name={icons.lightbulb}/>"Clarification"</strong>
     <p class="written">{added.text}</p>

@@ -1,13 +1,16 @@
-// The screens where a manager writes a notice, or edits one.
+// The screens where a manager writes a notice, or edits or revises one.
+import calls
 import drafts
 import editing { Draft }
 import router
 import widgets/dialog
 import widgets/toasts
-import ../../src/posting { Details }
+import ../../src/posting { Details, Original }
+import ../../src/reading
 import ../../src/teams { Team }
 import ./layout { Shell }
 import ./notice_fields { NoticeFields }
+import ./notice_screen { ClarificationNote }
 
 view NewNotice() at "/new" in Shell {
   live all_teams = await Server.teams.list()
@@ -15,7 +18,7 @@ view NewNotice() at "/new" in Shell {
   <PostForm heading="New notice" original={none} all_teams={@all_teams}/>
 }
 
-// A question that has been tried can't be corrected, so it's posted again.
+// A copy is a first edition, which has nothing to do with the notice that it came from.
 view CopyNotice(id: Text) at "/notices/{id}/copy" in Shell {
   live all_teams = await Server.teams.list()
   live original = await Server.posting.details(id)
@@ -40,7 +43,7 @@ view PostForm(heading: Str, original: Details?, all_teams: List<Team>) {
   >
     <h1>{heading}</h1>
     <drafts.Autosave name="notice"/>
-    <NoticeFields details={edit @draft} all_teams={all_teams} is_fixed={false}/>
+    <NoticeFields details={edit @draft} all_teams={all_teams} is_fixed={false} is_revision={false}/>
     <footer>
       <button class="primary">"Post notice"</button>
       <button
@@ -66,6 +69,7 @@ fn prefill(edit new: Draft<Details>, original: Details?) {
   if original is some(details) {
     new.set(details)
     new.addressing.due.set(none)
+    new.wording.what_changed.set(none)
   } else {
     for id in 1..=3 { new.wording.choices.add().id.set(id) }
   }
@@ -103,9 +107,95 @@ view EditNotice(id: Text) at "/notices/{id}/edit" in Shell {
         "Someone has tried the question, so the wording is fixed. You can still change who it's for, and when it's due."
       </p>
     }
-    <NoticeFields details={edit @draft} all_teams={@all_teams} is_fixed={@is_fixed}/>
+    <NoticeFields
+      details={edit @draft}
+      all_teams={@all_teams}
+      is_fixed={@is_fixed}
+      is_revision={@saved.wording.what_changed is not none}
+    />
     <footer>
       <button class="primary">"Save"</button>
+      <button
+        type="button"
+        on.click={
+          form.reset()
+          router.push("/notices/{id}")
+        }
+      >
+        "Cancel"
+      </button>
+    </footer>
+  </form>
+}
+
+view ReviseNotice(id: Text) at "/notices/{id}/revise" in Shell {
+  live all_teams = await Server.teams.list()
+  live saved = await Server.posting.details(id)
+  live notice = await Server.reading.open(id)
+  live current = Original { details: @saved, round: @notice.version.round }
+  var draft = Draft<Details>.blank().preset((edit new) => prefill(edit new, @saved))
+
+  // `calls.deciding_on` would let a second press through, though this form doesn't show an edit.
+  var last_read = @current
+
+  // Their own revision replaces the notice too, a moment before this screen goes.
+  var is_posted = false
+  live is_leaving = @is_posted or Server.posting.revise.pending_for(id) is not none
+
+  <title>"Revise notice"</title>
+  <form
+    class="reading"
+    edits={edit @draft}
+    key={id}
+    on.submit={
+      // allow(unchecked-edit): `last_read` doesn't follow a refresh.
+      next_id = await Server.posting.revise(id, calls.Seen.of(@last_read), form)
+      @is_posted = true
+      form.reset()
+      toasts.show("The new edition is on the board.", kind: :success)
+      router.push("/notices/{next_id}")
+    }
+  >
+    <hgroup>
+      <h1>"Revise notice"</h1>
+      <p>
+        "This replaces edition {@notice.edition}. Everyone it's for will have to acknowledge the new one."
+      </p>
+    </hgroup>
+    <drafts.Autosave name="revision"/>
+    if not @notice.clarifications.is_empty() {
+      <p class="muted">
+        "Its clarifications aren't carried over, so work in any that still apply."
+      </p>
+    }
+    for i, added in @notice.clarifications key i { <ClarificationNote added={added}/> }
+    <NoticeFields details={edit @draft} all_teams={@all_teams} is_fixed={false} is_revision={true}/>
+    if @notice.latest_id is some(latest_id) {
+      if not @is_leaving {
+        <div class="alert primary">
+          <div>
+            <strong>"This notice has already been revised."</strong>
+            <p>
+              <a href="/notices/{latest_id}" target="_blank">
+                "Read the latest edition in a new tab"
+              </a>
+            </p>
+          </div>
+        </div>
+      }
+    } else if @current != @last_read {
+      <div class="alert primary">
+        <div class="stack">
+          <strong>"This notice has been edited or clarified since you began."</strong>
+          <div class="row">
+            <a href="/notices/{id}" target="_blank">"Read it in a new tab"</a>
+            <button type="button" on.click={@last_read = @current}>"I've read it"</button>
+          </div>
+        </div>
+      </div>
+    }
+    <footer>
+      <button class="primary">"Post new edition"</button>
       <button
         type="button"
         on.click={
