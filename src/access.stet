@@ -208,6 +208,11 @@ fn may_read(user: User, answer: Answer?, found: Comment) -> Bool {
     or answer?.acknowledgement is not none
 }
 
+// How many of an edition's comments have no reply.
+pub fn waiting_count(db: State, _manager: Manager, id: Str) -> Int {
+  db.comments.all_by(it => it.waiting).under(id).count()
+}
+
 pub fn own_comments(db: State, user: User, id: Str) -> List<Comment> {
   db.comments.all().under(id).values().filter(found => found.asker_id == user.id)
 }

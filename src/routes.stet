@@ -6,6 +6,7 @@ import ./account_mail
 import ./answering
 import ./board
 import ./discussion
+import ./history
 import ./news
 import ./people
 import ./posting
@@ -32,6 +33,7 @@ pub fn add(edit router: backend.Router) {
   answering.add_routes(edit router)
   board.add_routes(edit router)
   discussion.add_routes(edit router)
+  history.add_routes(edit router)
   news.add_routes(edit router)
   people.add_routes(edit router)
   posting.add_routes(edit router)

@@ -2,12 +2,14 @@
 import icons { Icon }
 import ../../src/account
 import ../../src/discussion { Discussion }
+import ../../src/history
 import ../../src/news
 import ../../src/reading { ShownNotice, SignedText }
 import ../../src/results
 import ../../src/roster
 import ./discussion_panel { DiscussionPanel }
 import ./edition_notes { EditionNotes }
+import ./history_panel { HistoryPanel }
 import ./layout { Shell }
 import ./notice_actions { ActionsMenu, Clarify }
 import ./parts { Byline, DueBadge, EditionBadges, UnclearBadge }
@@ -46,6 +48,7 @@ view StaffView(notice: ShownNotice, talk: Discussion) {
 view ManagerView(notice: ShownNotice, talk: Discussion) {
   live found = Server.results.of(notice.id)
   live people = Server.roster.of(notice.id)
+  live editions = Server.history.of(notice.id)
 
   <EditionNotes notice={notice}/>
   if notice.is_unclear and not notice.is_archived {
@@ -75,6 +78,7 @@ view ManagerView(notice: ShownNotice, talk: Discussion) {
         <ResultsPanel prompt={notice.version.wording.prompt} found={found}/>
       }
       if @people is some(people) { <RosterPanel notice={notice} people={people}/> }
+      if @editions is some(editions) { <HistoryPanel shown_id={notice.id} editions={editions}/> }
     </div>
   </div>
 }

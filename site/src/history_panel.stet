@@ -1,0 +1,34 @@
+// A notice's editions, for managers.
+import locale
+import ../../src/history { Edition }
+
+pub view HistoryPanel(shown_id: Text, editions: List<Edition>) {
+  <section class="card stack history">
+    <h2>"History"</h2>
+    <ol>
+      for edition in editions {
+        <Entry edition={edition} is_shown={edition.id == shown_id}/>
+      }
+    </ol>
+  </section>
+}
+
+view Entry(edition: Edition, is_shown: Bool) {
+  <li aria-current={if is_shown { "page" }}>
+    if is_shown {
+      <strong>"Edition {edition.number}"</strong>
+    } else {
+      <a href="/notices/{edition.id}">"Edition {edition.number}"</a>
+    }
+    <span class="byline">"{edition.writer} · {locale.moment_date(edition.posted_at)}"</span>
+    if edition.what_changed is some(text) { <p class="written">{text}</p> }
+    <p class="outcome">
+      "{edition.acknowledged} acknowledged · "
+      if edition.first_attempts == 0 {
+        "No attempts"
+      } else {
+        "{edition.wrong} of {edition.first_attempts.with_noun("first attempt", "first attempts")} wrong"
+      }
+    </p>
+  </li>
+}
