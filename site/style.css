@@ -28,6 +28,7 @@ main form, .alert, .alert p { max-width: none }
 .person small { display: block; font-weight: 400 }
 .track { height: 0.55rem; border-radius: 1rem; background: var(--muted); overflow: hidden }
 .fill { height: 100%; border-radius: inherit; background: var(--bar, var(--primary)); print-color-adjust: exact }
+.news-dot { width: 0.55rem; height: 0.55rem; border-radius: 50%; background: var(--primary); forced-color-adjust: none }
 
 .eyebrow {
   display: flex;

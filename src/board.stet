@@ -31,7 +31,7 @@ pub data Card {
 
 pub Card is fields.Fields
 
-// `waiting` counts the comments that have no reply.
+// `waiting` counts the comments that have no reply, on any of the notice's editions.
 pub data Progress { card: Card, acknowledged: Int, outstanding: Int, waiting: Int }
 
 // Someone who is outstanding on several notices counts once in `people_outstanding`.
@@ -51,6 +51,13 @@ export query archived(user: User, db: State) -> List<Card> {
   claim succeeds and lists_just(result, db, user, :archive)
 
   cards(db, user, :archive)
+}
+
+// Whether any card in the user's archive is flagged.
+export query archive_has_news(user: User, db: State) -> Bool {
+  access.notices(db, user).any(((id, notice)) => {
+    notice.is_archived and news.unread(db, user, id, notice) is not none
+  })
 }
 
 export query overview(manager: Manager, request: Request) -> Overview {
@@ -128,11 +135,12 @@ fn summarize(db: State, manager: Manager, staff: [Member]) -> Overview {
   for card in cards(db, user, :board) {
     people = roster.for_notice(db, manager, staff, card.id)
     for entry in people.outstanding { outstanding_ids.add(entry.id) }
+    edition_ids = db.edition_ids(card.id, access.managed_notice(db, manager, card.id))
     notices.push(Progress {
       card,
       acknowledged: people.acknowledged.size,
       outstanding: people.outstanding.size,
-      waiting: access.comments(db, user, card.id).count(((_, comment)) => comment.reply is none),
+      waiting: edition_ids.sum(id => access.waiting_count(db, manager, id)),
     })
   }
 

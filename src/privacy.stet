@@ -71,6 +71,14 @@ pub fn archive_tells_nothing(one: State, other: State, user: User) -> ProofOnly<
   replies_agree(one, other, db => board.archived(user, db))
 }
 
+pub fn archive_dot_tells_nothing(one: State, other: State, user: User) -> ProofOnly<Bool>
+    fails nothing {
+  proved require look_alike(one, other, user)
+  claim result
+
+  replies_agree(one, other, db => board.archive_has_news(user, db))
+}
+
 pub fn account_tells_nothing(one: State, other: State, user: User) -> ProofOnly<Bool>
     fails nothing {
   proved require look_alike(one, other, user)

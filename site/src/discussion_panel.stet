@@ -11,7 +11,7 @@ import ./parts { Byline }
 
 pub view DiscussionPanel(notice: ShownNotice, talk: Discussion, is_manager: Bool) {
   if notice.is_archived and talk.threads.is_empty() { return }
-  <section class="card stack discussion">
+  <section class="card stack discussion" id="asked">
     <h2>"Asked about this notice"</h2>
     if talk.threads.is_empty() and talk.held_back == 0 {
       <p class="muted">"Nobody has asked anything."</p>

@@ -1,4 +1,5 @@
 // A notice's editions, for managers.
+import icons { Icon }
 import locale
 import ../../src/history { Edition }
 
@@ -31,4 +32,23 @@ view Entry(edition: Edition, is_shown: Bool) {
       }
     </p>
   </li>
+}
+
+// Nothing on the board leads to a replaced edition, so what's waiting there would be missed.
+pub view WaitingElsewhere(shown_id: Text, editions: List<Edition>) {
+  live waiting = editions.filter(edition => edition.id != shown_id and edition.waiting > 0)
+
+  if @waiting.is_empty() { return }
+  <div class="alert primary waiting-elsewhere">
+    <Icon name={icons.message_circle_question_mark}/>
+    <div>
+      for edition in @waiting {
+        <p>
+          <a href="/notices/{edition.id}#asked">
+            "{edition.waiting.with_noun("question", "questions")} to reply to on edition {edition.number}"
+          </a>
+        </p>
+      }
+    </div>
+  </div>
 }

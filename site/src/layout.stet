@@ -7,6 +7,7 @@ import widgets/dialog
 import widgets/menus
 import widgets/toasts
 import ../../src/account { Me }
+import ../../src/board
 import ./sign_in { SignInAgain }
 
 // Goes around every screen.
@@ -26,6 +27,7 @@ pub view Layout(children: view()) {
 // Goes around the screens that need an account.
 pub view Shell(children: view()) in Layout {
   live me = await Server.account.me()
+  live archive_has_news = Server.board.archive_has_news()
   live section = router.segments().first() else "notices"
 
   task live { await Server.follow_changes() }
@@ -37,8 +39,15 @@ pub view Shell(children: view()) in Layout {
         <a href="/" aria-current={if @section == "notices" { "page" }}>
           <Icon name={icons.pin}/>"Board"
         </a>
-        <a href="/archive" aria-current={if @section == "archive" { "page" }}>
+        <a
+          href="/archive"
+          aria-current={if @section == "archive" { "page" }}
+          title={if @archive_has_news == true { "There's something new here" }}
+        >
           <Icon name={icons.archive}/>"Archive"
+          if @archive_has_news == true {
+            <span class="news-dot"></span>
+          }
         </a>
         if @me.is_manager {
           <a href="/people" aria-current={if @section == "people" { "page" }}>

@@ -9,7 +9,7 @@ import ../../src/results
 import ../../src/roster
 import ./discussion_panel { DiscussionPanel }
 import ./edition_notes { EditionNotes }
-import ./history_panel { HistoryPanel }
+import ./history_panel { HistoryPanel, WaitingElsewhere }
 import ./layout { Shell }
 import ./notice_actions { ActionsMenu, Clarify }
 import ./parts { Byline, DueBadge, EditionBadges, UnclearBadge }
@@ -51,6 +51,9 @@ view ManagerView(notice: ShownNotice, talk: Discussion) {
   live editions = Server.history.of(notice.id)
 
   <EditionNotes notice={notice}/>
+  if @editions is some(editions) {
+    <WaitingElsewhere shown_id={notice.id} editions={editions}/>
+  }
   if notice.is_unclear and not notice.is_archived {
     <div class="alert warning">
       <Icon name={icons.triangle_alert}/>
