@@ -172,6 +172,13 @@ pub fn acknowledgements(db: State, _manager: Manager, id: Str) -> Map<Text, Mome
   times
 }
 
+pub fn acknowledged_at(db: State, _manager: Manager, id: Str, person_id: Str) -> Moment? {
+  claim result == db.acknowledged_at(id, person_id)
+
+  stored = try db.answers.get((id, person_id))
+  stored.read(private_rows.read_as(stored.owner))?.acknowledgement?.at
+}
+
 // This is for a job, which has no caller, so only `reminders.deliver` may use it.
 pub fn has_acknowledged(db: State, id: Str, person_id: Str) -> Bool {
   stored = db.answers.get((id, person_id)) else return false

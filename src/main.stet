@@ -31,6 +31,7 @@ claim never uses private_rows.read_as except [
   access.own_answer,
   access.first_attempts,
   access.acknowledgements,
+  access.acknowledged_at,
   access.has_acknowledged,
   state.State.rules,
   state.State.invariants,

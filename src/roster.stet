@@ -33,7 +33,7 @@ pub fn current_staff(accounts: Members) -> List<Member> {
   accounts.list().items.filter(is_current_staff)
 }
 
-fn is_current_staff(member: Member) -> Bool {
+pub fn is_current_staff(member: Member) -> Bool {
   not member.disabled and not roles.is_manager(member.role)
 }
 
@@ -87,7 +87,7 @@ pub fn is_outstanding(db: State, id: Str, member: Member) -> Bool {
     and not access.has_acknowledged(db, id, member.id)
 }
 
-spec fn has_yet_to_acknowledge(db: State, id: Str, person_id: Str) -> Bool {
+pub spec fn has_yet_to_acknowledge(db: State, id: Str, person_id: Str) -> Bool {
   db.is_addressed_to(id, person_id) and db.acknowledged_at(id, person_id) is none
 }
 

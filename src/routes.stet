@@ -11,6 +11,7 @@ import ./news
 import ./people
 import ./posting
 import ./reading
+import ./record
 import ./reminders
 import ./reset
 import ./results
@@ -38,6 +39,7 @@ pub fn add(edit router: backend.Router) {
   people.add_routes(edit router)
   posting.add_routes(edit router)
   reading.add_routes(edit router)
+  record.add_routes(edit router)
   reminders.add_routes(edit router)
   reset.add_routes(edit router)
   results.add_routes(edit router)

@@ -8,6 +8,7 @@ import ./account_screen
 import ./board_screen
 import ./notice_screen
 import ./people_screen
+import ./record_screen
 import ./reset_screens
 import ./sign_in { SignInForm }
 import ./writing_screens

@@ -1,6 +1,6 @@
 // The first screen. Staff see what they have to acknowledge, and managers see what needs them.
 import icons { Icon }
-import time
+import ../../share/urgency
 import ../../src/account
 import ../../src/board { Card, Overview, Progress }
 import ./layout { Shell }
@@ -15,7 +15,9 @@ view BoardScreen() at "/" in Shell {
 }
 
 view StaffBoard(cards: List<Card>) {
-  live to_do = cards.filter(card => card.acknowledged_at is none).sorted_by(urgency)
+  live to_do = cards
+    .filter(card => card.acknowledged_at is none)
+    .sorted_by(card => urgency.sort_key(card.due, card.posted_at))
   live done = cards.filter(card => card.acknowledged_at is not none)
 
   <header>
@@ -39,11 +41,6 @@ view StaffBoard(cards: List<Card>) {
     class="updated"
   />
   <Cards heading="Acknowledged" cards={@done.filter(card => card.unread is none)} class="done"/>
-}
-
-// Those with a due date come first, and then those that have waited longest.
-fn urgency(card: Card) -> (Bool, time.Date, Moment) {
-  (card.due is none, card.due else time.date(card.posted_at), card.posted_at)
 }
 
 view Cards(heading: Str, cards: List<Card>, ...ul) {

@@ -70,7 +70,9 @@ view PeopleTable(everyone: List<Person>, all_teams: List<Team>, is_admin: Bool) 
 view NameCell(person: Person) {
   <span class="person">
     <Avatar name={person.name}/>
-    <span>{person.name}<small class="muted">{person.email}</small></span>
+    <span>
+      <a href="/people/{person.id}">{person.name}</a><small class="muted">{person.email}</small>
+    </span>
     if person.is_disabled {
       <span class="badge danger">"Disabled"</span>
     } else if person.is_invited {

@@ -85,7 +85,7 @@ view People(entries: List<Entry>, has_times: Bool, empty: Str) {
       match field {
         "name" => <span class="person">
           <Avatar name={entry.name}/>
-          <span class="name">{entry.name}</span> if entry.is_invited {
+          <a class="name" href="/people/{entry.id}">{entry.name}</a> if entry.is_invited {
             <span class="badge">"Invited"</span>
           }
         </span>
