@@ -202,7 +202,7 @@ const only_for_admins = """
 const only_for_managers = """
   /_calls/board/overview /_calls/discussion/reply /_calls/sharing/* /_calls/people/*
   /_calls/posting/* /_calls/reminders/* /_calls/results/* /_calls/roster/* /_calls/teams/*
-  /_calls/upkeep/* /_calls/account/rename /_calls/history/* /_calls/record/*
+  /_calls/upkeep/* /_calls/account/rename /_calls/history/* /_calls/record/* /people/*
   """
 
 // This is called for each of two members of staff, on one server. Each has a team to themselves, so

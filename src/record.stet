@@ -39,7 +39,7 @@ export query of(manager: Manager, request: Request, person_id: Text) -> Record {
   database.read(request, db => for_member(db, manager, member))
 }
 
-fn for_member(db: State, manager: Manager, member: Member) -> Record {
+pub fn for_member(db: State, manager: Manager, member: Member) -> Record {
   // They're outstanding just where the roster of a notice on the board says so.
   claim every listed in result.outstanding {
     is_awaited(db, listed.id, member) and listed.is_true_to(db, member.id)

@@ -14,7 +14,7 @@ import ./upkeep
 with scenarios, test_tabs
 
 // Maya revises the notice. Ann gets edition 2 wrong, and then right.
-fn ann_acknowledges_again(shop: Shop) {
+pub fn ann_acknowledges_again(shop: Shop) {
   second = revises(shop.maya, shop.first)
   expect not picks(shop.ann, second, four_hours) and picks(shop.ann, second, two_hours)
 }

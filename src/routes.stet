@@ -12,6 +12,7 @@ import ./people
 import ./posting
 import ./reading
 import ./record
+import ./record_download
 import ./reminders
 import ./reset
 import ./results
@@ -40,6 +41,7 @@ pub fn add(edit router: backend.Router) {
   posting.add_routes(edit router)
   reading.add_routes(edit router)
   record.add_routes(edit router)
+  record_download.add_route(edit router)
   reminders.add_routes(edit router)
   reset.add_routes(edit router)
   results.add_routes(edit router)

@@ -1,4 +1,5 @@
 // One person's record. For staff the query is refused, and they get the error page.
+import icons { Icon }
 import locale
 import extra/data_table
 import ../../src/record { Line }
@@ -11,6 +12,7 @@ view RecordScreen(id: Text) at "/people/{id}" in Shell {
   <title>"{@found.name}'s record"</title>
   <header>
     <hgroup><h1>{@found.name}</h1><p>{@found.email}</p></hgroup>
+    <a class="button" href="/people/{id}/record.csv" download=""><Icon name={icons.download}/>"Download"</a>
   </header>
   <section class="card stack outstanding">
     <h2>"Outstanding"</h2>
