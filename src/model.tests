@@ -4,10 +4,13 @@ import server/scenarios { TestClient, kill, start }
 import ./account { signed_in }
 import ./board
 import ./fixtures { clarifying, every_four_hours, for_teams, picks }
+import ./history
+import ./hot_holding { revising }
 import ./main { play }
 import ./people { invited }
 import ./posting
 import ./reading
+import ./record
 import ./results
 import ./roster
 import ./teams
@@ -19,7 +22,9 @@ type ChoiceId = Int where 1 <= it <= 3
 type Action =
   | pick(Who, ChoiceId)
   | pick_rightly(Who)
+  | pick_on_first_edition(Who)
   | clarify
+  | revise
   | archive_or_put_back
   | change_team(Who)
   | change_role(Who)
@@ -33,15 +38,34 @@ data Person {
   is_manager: Bool = false,
   first_choice: Int? = none,
   has_acknowledged: Bool = false,
+  replaced_editions_acknowledged: List<Int> = [],
 }
 
-// The notice is for the kitchen. `were_wrong` has all of its first attempts, and `clarified_after`
-// is how many of those came before its last clarification.
+// How many acknowledged an edition, how many first attempts were wrong, and how many there were.
+type Outcome = (Int, Int, Int)
+
+// The notice is for the kitchen. `were_wrong` has all the first attempts at its latest edition, and
+// `clarified_after` is how many of those came before the last clarification.
 data Model {
   people: List<Person>,
   were_wrong: List<Bool> = [],
   clarified_after: Int = 0,
   is_archived: Bool = false,
+  replaced: List<Outcome> = [],
+}
+
+fn Model.outcome(self) -> Outcome {
+  (@people.count(it => it.has_acknowledged), @were_wrong.count(it => it), @were_wrong.size)
+}
+
+fn Model.revise(edit self) {
+  @replaced.push(@outcome())
+  for edit person in @people {
+    if person.has_acknowledged { person.replaced_editions_acknowledged.push(@replaced.size) }
+    (person.first_choice, person.has_acknowledged) = (none, false)
+  }
+
+  (@were_wrong, @clarified_after, @is_archived) = ([], 0, false)
 }
 
 // Returns whether they've acknowledged the notice, or none if they may not answer it.
@@ -66,20 +90,39 @@ fn Model.is_unclear(self) -> Bool {
   false
 }
 
-data Shop { admin: TestClient, staff: List<(TestClient, Text)>, kitchen: Text, id: Text }
+// `id` is the latest edition's.
+data Shop {
+  admin: TestClient,
+  staff: List<(TestClient, Text)>,
+  kitchen: Text,
+  first_id: Text,
+  id: Text,
+}
 
 fn open_shop() -> Shop {
   (admin, staff) = (signed_in("admin"), Who.all.map(who => invited(who.name)))
   kitchen = admin.send(Server.teams.add("Kitchen"))
   for (_, person_id) in staff { admin.send(Server.teams.assign(person_id, kitchen)) }
   id = admin.send(Server.posting.post(for_teams("Knives", [kitchen])))
-  Shop { admin, staff, kitchen, id }
+  Shop { admin, staff, kitchen, first_id: id, id }
 }
 
-fn Shop.act(self, edit model: Model, action: Action) {
+fn Shop.act(edit self, edit model: Model, action: Action) {
   match action {
     :pick(who, choice) => @pick(edit model, who, choice)
     :pick_rightly(who) => @pick(edit model, who, every_four_hours)
+    :pick_on_first_edition(who) if model.replaced.is_empty() =>
+      @pick(edit model, who, every_four_hours)
+    :pick_on_first_edition(who) => {
+      late = fixtures.picking(@admin, @first_id, every_four_hours)
+      expect @staff[Int(who)].0.send(late) fails _
+    }
+    :revise => {
+      model.revise()
+      var typed = @admin.send(Server.posting.details(@id))
+      typed.wording.what_changed = "It's clearer."
+      @id = @admin.send(revising(@admin, @id, typed))
+    }
     :clarify if model.is_archived => { expect @admin.send(clarifying(@admin, @id)) fails _ }
     :clarify => {
       model.clarified_after = model.were_wrong.size
@@ -134,16 +177,38 @@ fn Shop.compare_with(self, model: Model) {
   if model.is_archived {
     expect overview.notices.is_empty() and overview.people_outstanding == 0
   } else {
-    progress = overview.notices[0]
+    [progress] = overview.notices else panic("only the latest edition is on the board")
+    expect progress.card.id == @id
     expect progress.card.is_unclear == model.is_unclear()
     expect progress.acknowledged == done.size and progress.outstanding == awaited.size
     expect overview.people_outstanding == awaited.size
   }
+
+  editions = @admin.send(Server.history.of(@first_id))
+  expect editions.map(it => (it.acknowledged, it.wrong, it.first_attempts))
+    == model.replaced + [model.outcome()]
+  for i, person in model.people {
+    compare_record(@admin.send(Server.record.of(@staff[i].1)), model, person, awaited.has(person))
+  }
+}
+
+fn compare_record(found: record.Record, model: Model, person: Person, is_awaited: Bool) {
+  latest = model.replaced.size + 1
+  var outstanding = List<Int>()
+  if is_awaited and not model.is_archived { outstanding.push(latest) }
+  expect found.outstanding.map(it => it.edition) == outstanding
+
+  var done = person.replaced_editions_acknowledged.map(edition => "{edition} Replaced")
+  if person.has_acknowledged {
+    done.push("{latest} {if model.is_archived { "Archived" } else { "On the board" }}")
+  }
+
+  expect found.acknowledged.map(it => "{it.edition} {it.status.label}") == done.reversed()
 }
 
 fn play_out(actions: [Action]) {
   play(() => {
-    shop = open_shop()
+    var shop = open_shop()
     var model = Model { people: Who.all.map(who => Person { name: who.name }) }
     for action in actions {
       shop.act(edit model, action)
