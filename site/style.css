@@ -28,7 +28,18 @@ main form, .alert, .alert p { max-width: none }
 .person small { display: block; font-weight: 400 }
 .track { height: 0.55rem; border-radius: 1rem; background: var(--muted); overflow: hidden }
 .fill { height: 100%; border-radius: inherit; background: var(--bar, var(--primary)); print-color-adjust: exact }
-.news-dot { width: 0.55rem; height: 0.55rem; border-radius: 50%; background: var(--primary); forced-color-adjust: none }
+.dotted { position: relative; display: flex }
+
+.news-dot {
+  position: absolute;
+  inset: -0.2rem -0.3rem auto auto;
+  width: 0.6rem;
+  height: 0.6rem;
+  border-radius: 50%;
+  background: var(--primary);
+  box-shadow: 0 0 0 2px var(--card);
+  forced-color-adjust: none;
+}
 
 .eyebrow {
   display: flex;

@@ -8,7 +8,6 @@ import ./main { play }
 import ./people { id_of, invited }
 import ./posting
 import ./record { Line, ann_acknowledges_again }
-import ./saved/notice_rows { Title }
 import ./upkeep
 import ./reading
 

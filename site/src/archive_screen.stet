@@ -31,7 +31,7 @@ view ArchiveScreen() at "/archive" in Shell {
     >
       view cell(card, field) {
         match field {
-          "title" => <span class="row">
+          "title" => <span class="row" style.flex-wrap="wrap">
             <a class="row-link" href="/notices/{card.id}">{card.title}</a>
             <EditionBadges edition={card.edition} is_replaced={card.is_replaced}/>
             <NewsBadge unread={card.unread}/>

@@ -8,4 +8,5 @@
   background: var(--card);
 }
 
-.written { max-width: none; font-size: 1.08rem }
+.what-changed p { max-width: none; margin: 0 }
+.written { font-size: 1.08rem }

@@ -44,10 +44,11 @@ pub view Shell(children: view()) in Layout {
           aria-current={if @section == "archive" { "page" }}
           title={if @archive_has_news == true { "There's something new here" }}
         >
-          <Icon name={icons.archive}/>"Archive"
-          if @archive_has_news == true {
-            <span class="news-dot"></span>
-          }
+          <span class="dotted">
+            <Icon name={icons.archive}/>
+            if @archive_has_news == true { <span class="news-dot"></span> }
+          </span>
+          "Archive"
         </a>
         if @me.is_manager {
           <a href="/people" aria-current={if @section == "people" { "page" }}>

@@ -1,5 +1,6 @@
 // One notice. Staff get its question, and managers get its results.
 import icons { Icon }
+import router
 import ../../src/account
 import ../../src/discussion { Discussion }
 import ../../src/history
@@ -49,6 +50,12 @@ view ManagerView(notice: ShownNotice, talk: Discussion) {
   live found = Server.results.of(notice.id)
   live people = Server.roster.of(notice.id)
   live editions = Server.history.of(notice.id)
+
+  // On a phone those three are drawn above the discussion, and push it away from a link to it.
+  task follow_link_to_discussion {
+    await until @found is not none and @people is not none and @editions is not none
+    if router.fragment() == "asked" { Window.scroll_to("asked") }
+  }
 
   <EditionNotes notice={notice}/>
   if @editions is some(editions) {

@@ -12,7 +12,9 @@ view RecordScreen(id: Text) at "/people/{id}" in Shell {
   <title>"{@found.name}'s record"</title>
   <header>
     <hgroup><h1>{@found.name}</h1><p>{@found.email}</p></hgroup>
-    <a class="button" href="/people/{id}/record.csv" download=""><Icon name={icons.download}/>"Download"</a>
+    <a class="button" href="/people/{id}/record.csv" download="">
+      <Icon name={icons.download}/>"Download"
+    </a>
   </header>
   <section class="card stack outstanding">
     <h2>"Outstanding"</h2>
