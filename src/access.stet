@@ -90,6 +90,11 @@ pub fn managed_notice(db: State, _manager: Manager, id: Str) -> Notice {
   db.notices.get(id) else fail calls.not_found(no_such_notice)
 }
 
+// Every notice with its id, newest first.
+pub fn managed_notices(db: State, _manager: Manager) -> List<(Text, Notice)> {
+  db.notices.all().reversed().to_list()
+}
+
 pub fn may_rewrite(user_id: Str, role: Int, found: Notice) -> Bool {
   roles.is_admin(role) or (roles.is_manager(role) and found.writer_id == user_id)
 }

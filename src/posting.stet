@@ -59,6 +59,7 @@ export mutation revise(
   claim if succeeds and (old db).notices.row(id) is some(saved) {
     seen.value.details.wording == saved.wording
       and seen.value.details.right_choice == (old db).right_choice(id)
+      and seen.value.details.addressing.team_ids == saved.teams()
       and seen.value.details.addressing.due == saved.addressing.due
       and seen.value.round == saved.clarifications.size
   }

@@ -91,10 +91,14 @@ export query open(user: User, db: State, id: Text) -> ShownNotice {
 
 // The last edition before this one that `user` acknowledged.
 fn acknowledged_earlier(db: State, user: User, id: Str, notice: Notice) -> EarlierAcknowledgement? {
-  db.edition_ids(id, notice)
-    .filter_map(other_id => {
-      at = try access.own_answer(db, user, other_id)?.acknowledgement?.at
-      some(EarlierAcknowledgement { edition: try db.notices.get(other_id)?.edition(), at })
-    })
-    .last_where(it => it.edition < notice.edition())
+  earlier_id = try db.edition_ids(id, notice).last_where(other_id => {
+    access.own_answer(db, user, other_id)?.acknowledgement is not none
+      and db.notices.get(other_id) is some(other)
+      and other.edition() < notice.edition()
+  })
+
+  EarlierAcknowledgement {
+    edition: try db.notices.get(earlier_id)?.edition(),
+    at: try access.own_answer(db, user, earlier_id)?.acknowledgement?.at,
+  }
 }

@@ -2,7 +2,7 @@
 import calls
 import fields
 import time
-import server/backend { Request, User }
+import server/backend { Request }
 import server/members { Member }
 import ../share/urgency
 import ./access
@@ -40,47 +40,73 @@ export query of(manager: Manager, request: Request, person_id: Text) -> Record {
 }
 
 pub fn for_member(db: State, manager: Manager, member: Member) -> Record {
+  Record {
+    name: account.name_of(db, member.id),
+    email: member.name,
+    outstanding: outstanding(db, manager, member),
+    acknowledged: acknowledged(db, manager, member.id),
+  }
+}
+
+fn outstanding(db: State, manager: Manager, member: Member) -> List<Line> {
   // They're outstanding just where the roster of a notice on the board says so.
-  claim every listed in result.outstanding {
+  claim every listed in result {
     is_awaited(db, listed.id, member) and listed.is_true_to(db, member.id)
   }
 
   claim every id: Text {
     if is_awaited(db, id, member) {
-      any listed in result.outstanding { listed.id == id }
+      any listed in result { listed.id == id }
     }
   }
 
+  if not roster.is_current_staff(member) { return [] }
+  team_id = db.team_of.get(member.id)
+  var lines = List<Line>()
+  for (id, notice) in access.managed_notices(db, manager) {
+    if notice.is_archived or not access.is_for(notice, team_id) { continue }
+    if access.acknowledged_at(db, manager, id, member.id) is none {
+      lines.push(line_for(id, notice, none))
+    }
+  }
+
+  lines.sorted_by(line => urgency.sort_key(line.due, line.posted_at))
+}
+
+fn acknowledged(db: State, manager: Manager, person_id: Str) -> List<Line> {
   // Each of their acknowledgements is there once, whatever has become of them or of the notice.
-  claim every listed in result.acknowledged {
-    listed.acknowledged_at is not none and listed.is_true_to(db, member.id)
+  claim every listed in result {
+    listed.acknowledged_at is not none and listed.is_true_to(db, person_id)
   }
 
   claim every id: Text {
-    if db.notices.row(id) is not none and db.acknowledged_at(id, member.id) is not none {
-      result.acknowledged.count(listed => listed.id == id) == 1
+    if db.notices.row(id) is not none and db.acknowledged_at(id, person_id) is not none {
+      result.count(listed => listed.id == id) == 1
     }
   }
 
-  team_id = db.team_of.get(member.id)
-  var outstanding = List<Line>(), acknowledged = List<Line>()
-  for (id, notice) in access.notices(db, User.of_staff(manager)) {
-    acknowledged_at = access.acknowledged_at(db, manager, id, member.id)
-    if acknowledged_at is not none {
-      acknowledged.push(line_for(id, notice, acknowledged_at))
-    } else if roster.is_current_staff(member)
-        and not notice.is_archived
-        and access.is_for(notice, team_id) {
-      outstanding.push(line_for(id, notice, none))
+  notices = access.managed_notices(db, manager)
+  var lines = List<Line>()
+  for done, (id, notice) in notices {
+    invariant every listed in lines {
+      listed.acknowledged_at is not none and listed.is_true_to(db, person_id)
     }
+
+    invariant every other: Text {
+      lines.count(listed => listed.id == other)
+        == if db.acknowledged_at(other, person_id) is not none
+            and any i in 0..done { notices[i].0 == other } {
+              1
+            } else {
+              0
+            }
+    }
+
+    at = access.acknowledged_at(db, manager, id, person_id) else continue
+    lines.push(line_for(id, notice, at))
   }
 
-  Record {
-    name: account.name_of(db, member.id),
-    email: member.name,
-    outstanding: outstanding.sorted_by(it => urgency.sort_key(it.due, it.posted_at)),
-    acknowledged: acknowledged.sorted_by(newest_first),
-  }
+  lines.sorted_by(newest_first)
 }
 
 fn newest_first(line: Line) -> Duration {

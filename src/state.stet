@@ -133,7 +133,32 @@ spec fn State.is_answered(self, id: Str) -> Bool {
   any person_id: Text { @answers.row((id, person_id)) is not none }
 }
 
+// An edition is in the archive, replaced, unless its number is higher than that of every other
+// edition of its notice. So two are never on the board together. No earlier release saved editions,
+// so its rows all pass.
+pub spec fn State.has_only_latest_editions_up(self) -> Bool {
+  (every id: Text {
+    if @notices.row(id)?.revision is some(revision) { @notices.row(revision.first_id) is not none }
+  })
+    and every id: Text {
+      every other_id: Text {
+        if id != other_id
+            and @notices.row(id) is some(one)
+            and @notices.row(other_id) is some(other)
+            and (one.revision?.first_id else id) == (other.revision?.first_id else other_id)
+            and (one.revision?.edition else 1) <= (other.revision?.edition else 1) {
+          one.is_archived and one.replaced_by is not none
+        }
+      }
+    }
+}
+
 pub proof fn new_state_is_valid() { claim State {}.is_valid() }
+
+pub proof fn first_editions_are_latest(db: State) {
+  require every id: Text { db.notices.row(id)?.revision is none }
+  claim db.has_only_latest_editions_up()
+}
 
 // ## The store, and its rules
 
@@ -303,6 +328,7 @@ pub State is saved_state.Stored {
     if not tx.skips_proof {
       proved require if before.is_valid() { clears_the_mark }
       proved require if before.is_valid() { after.is_valid() }
+      proved require if before.has_only_latest_editions_up() { after.has_only_latest_editions_up() }
     }
   }
 
