@@ -8,7 +8,7 @@ import ./fixtures {
   at_closing, at_opening, clarifying, every_four_hours, fridge_notice, new_manager, picking, picks,
   posted,
 }
-import ./hot_holding { revising, two_hour_limit }
+import ./hot_holding { revises, revising, two_hour_limit }
 import ./main { play }
 import ./people { invited }
 import ./posting { Details }
@@ -42,7 +42,7 @@ test "only managers can tell what a member's email address is" with scenarios {
 }
 
 // What a manager can do to a notice while it's on someone's screen.
-type Event = nothing | reworded | clarified | archived | readdressed
+type Event = nothing | reworded | clarified | archived | readdressed | revised
 
 // A pick that's accepted is meant to tell, so the scene sends its own picks: a choice that's wrong
 // in both worlds, and then every choice in a way that's refused.
@@ -84,6 +84,11 @@ fn bring_about(event: Event, manager: TestClient, id: Str) {
     :nothing => return
     :clarified => return manager.send(clarifying(manager, id))
     :archived => return manager.send(Server.upkeep.set_archived(id, true))
+    :revised => {
+      typed.wording.what_changed = "It's clearer."
+      _ = manager.send(revising(manager, id, typed))
+      return
+    }
     :reworded => typed.wording.title = "Fridge log"
     :readdressed => typed.addressing.team_ids = [manager.send(Server.teams.add("Bar"))]
   }
@@ -219,6 +224,7 @@ fn set_up_users(name: Str) -> Customer {
   posting = Server.posting.post(typed)
   (current, past) = (manager.send(posting), manager.send(posting))
   manager.send(Server.upkeep.set_archived(past, true))
+  _ = revises(manager, manager.send(posting))
   (_, asked) = (picks(user, current, at_closing), asks(user, current, "Why?"))
   reply = Edit<Message?>.of(none, some("Because."))
   _ = manager.send(Server.discussion.reply(current, asked, Seen.of(false), reply))
