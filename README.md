@@ -2,7 +2,9 @@
 
 A staff notice board where acknowledging a notice means answering one question about it. The wrong answers show its writer what was unclear.
 
-Managers post to everyone or to some teams. They see who is outstanding and which wrong choice drew the most first attempts, and they clarify, reply and send reminders. Only they see that a notice is marked unclear. Staff answer, try again if they must, and ask underneath. NOTES.md has the rules.
+Managers post to everyone or to some teams. They see who is outstanding and which wrong choice drew the most first attempts, and they clarify, reply and send reminders. Only they see that a notice is marked unclear. Staff answer, try again if they must, and ask underneath.
+
+When a notice has to change, its writer revises it, and everyone acknowledges the new edition. Each person has a record of the editions that they've acknowledged, which managers can download. NOTES.md has the rules.
 
 ## Starting it
 
@@ -13,34 +15,39 @@ That needs Node 22.15 or later. Open http://127.0.0.1:8081, sign in, and invite 
 The checks are `stet prove --thorough` and `stet test --thorough --scripts`.
 
 ## What's proved
-The proofs are about the server. They assume that Stet's store and sign-in work as they say, and they say nothing of a call that panics, or of how long one takes.
+The proofs are about the server, where each edition is a notice of its own. They assume that Stet's store and sign-in work as they say, and they say nothing of a call that panics, or of how long one takes.
 
 ### The right choice stays hidden
 src/privacy.stet has these, for each query and mutation on the board's data that staff can call today.
 - What staff read, and what they're told when they ask, remove a comment or mark news as read, doesn't depend on any right choice, on whether a colleague has tried or was right, on a count of attempts or on the unclear mark. That includes refusals.
 - A refused pick says nothing about which choice is right. An accepted one says only whether that choice is, and is saved as a try, unless they had already acknowledged.
-- Whichever choice a manager marks as right when posting or editing, what staff can see is the same.
-- Until you acknowledge, you're only sent your own comments and those that a manager has shared.
+- Whichever choice a manager marks as right when posting, editing or revising, what staff can see is the same.
+- Until you acknowledge an edition, you're only sent your own comments on it and those that a manager has shared, whichever other editions you've acknowledged.
 
 These stop at the exports that the file lists, so a new one is only tested until it's added there. A manager can still give the answer away in their own words, and so can a colleague across the room.
 
 ### Every change keeps the rules
 These hold for every change that the server can save, even by a mutation that's added later. Each is also checked as a change is saved.
 - A notice is never given a list of teams that names one twice.
-- Exactly one of a notice's choices is right. Once anyone has tried the question, its wording, its choices and its right choice stay as they are, and its notice isn't deleted.
+- Exactly one of a notice's choices is right. Once anyone has tried the question, its wording, its What changed, its choices and its right choice stay as they are, and its notice isn't deleted.
 - An answer is saved by the person whom it names. They're a member of staff whom the notice is for, and it isn't archived.
 - An acknowledgement is only saved with the right choice, and a right first attempt always acknowledges. No first attempt or acknowledgement is changed or removed.
 - The counts that mark a notice have each first attempt once, and no later tries. The notice is marked as soon as a third are wrong, both of them all and of those since its last clarification, and not before.
 - A clarification always clears the mark, and nothing else does. It stays as it was written, for as long as its notice exists.
-- Only managers change notices, teams and names, and only its writer or an admin edits or deletes a notice.
+- Only managers change notices, teams and names, and only its writer or an admin edits, revises or deletes a notice.
+- An edition is only replaced in the change that adds the next, which takes the next number. That archives it, and leaves the rest of it as it was. From then on it never changes, and nor does its right choice. No edition of a revised notice is deleted.
 - A notice, a clarification, a comment and a reply are each saved under the account that sent them. An admin's edit leaves a notice under its writer's.
 - A comment only becomes shown to all by a manager's request to switch on Show to all for that comment. No action outside src/sharing.stet can do it, or call the one there that does.
 - Staff only ask about a notice that's on their board. They can't reply, share a comment, or remove one that's a colleague's or has a reply. Nor can they add one while ten of theirs on that notice are waiting for a reply. The index that counts those is only tested.
 
+It's also proved that every edition but the latest is replaced and archived, so two are never on the board together.
+
 ### Replies are true to what's saved
 - A pick is accepted just when you're staff, the notice is on your board, your screen is up to date and the choice is one of its own. What's saved is the choice that you sent. Once you've acknowledged, any pick on it succeeds and changes nothing.
 - A manager whose screen is up to date can always clarify a notice that isn't archived. A post or an edit that's accepted saves what was sent, including the right choice. That a valid one is accepted is only tested.
+- A revision is only accepted from a form that has the old edition's current wording, right choice, teams, due date and number of clarifications. It puts what was sent on the board under the reviser's name, with no clarifications, and touches no answer, count or comment. That a valid one is accepted, and that it starts with no answers or comments, is only tested.
 - Staff can open just the notices that are for them, and their board and archive list all of those and no others. Managers get every notice.
+- A replaced edition only links to one that its reader may open. That this is the latest is only tested.
 - A notice's screen is sent all of its clarifications. It, the board and the archive say that you've acknowledged just when you have.
 - A comment is accepted, and saved as written, just when you're staff, the notice is on your board and fewer than ten of yours are waiting there.
 - Show to all is only accepted from a screen that has the comment's current reply, and a reply from one that's right about whether it's shown to all. That those are otherwise accepted is only tested.
@@ -48,18 +55,22 @@ These hold for every change that the server can save, even by a mutation that's 
 - The mark that a manager is sent with a notice is its own, on its screen, on the board and in the archive. Staff are never sent one.
 - The results count the saved first attempts at each choice, overall and between clarifications. They name every wrong choice that drew the most, and no other, and they name at least one if any first attempt went to a wrong choice.
 - Of the accounts that are staff and not disabled, those outstanding are just the ones whom the notice is for, and who haven't acknowledged it. Those listed as having acknowledged are just the ones who did.
+- A record has someone outstanding on just those notices on the board whose rosters do. It has each of their acknowledgements once, and no others. Each row has its edition's own title, number, due date and status, and their time. The order of the rows is only tested.
 
-For the roster and the manager's board, the proofs stop at the function that builds the reply. The two exports that hand it the accounts are only tested, and so are that board's totals.
+For the roster, the record and the manager's board, the proofs stop at the functions that build the lists. The exports that hand them the accounts are only tested, and so are that board's totals.
 
 ### Rows that another release saved
 The proofs don't cover those. A release won't start unless its counts match its answers, each answer is under its owner's id, and each count is of a round that has begun. The proofs about the roster and about clearing the mark rest on the last two.
 
 ## What's only tested
 - That visitors are refused, and that staff are refused by the exports for managers.
-- That the whole server keeps its secrets, through every route that it has. Tests change the right choice, a colleague's pick, whether they've made one, or their comment, and compare what staff are sent. For the right choice, they also send every pick after a rewording, a clarification, an archiving and a change of teams.
-- That the marks, results, rosters and totals that the server sends match a plain model, through generated picks, changes of team and role, and crashes.
+- That the whole server keeps its secrets, through every route that it has. Tests change the right choice, a colleague's pick, whether they've made one, or their comment, and compare what staff are sent. For the right choice, they also send every pick after a rewording, a clarification, an archiving, a change of teams and a revision.
+- That staff are sent none of the wording of an edition that isn't for their team, and are told the last earlier one that they acknowledged.
+- That the marks, results, rosters, totals, histories and records that the server sends match a plain model, through generated picks, revisions, changes of team and role, and crashes.
 - That the flags for news match a plain model, through generated clarifications, replies, crashes and jumps of the clock.
-- That the last release's data opens with its marks and unread news, and shows each team once. src/upgrade.tests uses a small data folder that it saved.
+- That what's waiting on a replaced edition counts toward the latest, and the dot on Archive.
+- A record's download. Tests read it back as CSV, and look for the mark that keeps a cell as text. None opens it in a spreadsheet.
+- That earlier releases' data opens with its marks and unread news, shows each team once, and can be revised. src/upgrade.tests and src/hot_holding.tests each use a small data folder that one saved.
 - Reminders, who gets them and what they say, due dates, removing a team, and accounts, including that an invitation can't rename a manager.
 - That a manager's drafts are erased from the device when they sign out.
 - All that the page shows, including that it sends the choice that you pressed, and what happens with screens that are out of date, people who act at once, lost replies and crashes.
@@ -69,7 +80,7 @@ The limits on texts, and that a question has two to six choices, are checked as 
 ## Finding your way
 - src/saved/ has the rows, src/state.stet the tables and the list of rules, and src/rules.stet what each rule means. src/privacy.stet has proofs and nothing that runs.
 - src/access.stet says who may see and do what. The rest of src/ exports what the screens in site/src/ call.
-- The page uses Stet's look, data table, dialogs, menus, tabs, toasts, avatars and icons. It leaves out combobox's MultiSelect, since a few teams are easier to see and tick as checkboxes. It has no tooltips or shortcuts, since staff will mostly be on phones.
+- The page uses Stet's look, data table, dialogs, menus, tabs, toasts, avatars and icons. It leaves out combobox's MultiSelect, since a few teams are easier to see and tick as checkboxes. It has no tooltips or shortcuts, since staff will mostly be on phones. A notice's history is a list and not a data table, since each entry has a paragraph and sits in a narrow column.
 
 ## Putting it online
 Stet's pages are experimental, and `stet doc KNOWN.pages` lists their known bugs.
