@@ -1,7 +1,7 @@
 # Notes
 
 ## Open questions
-None.
+- May staff be shown the differences from an edition that isn't for their team? That comes up when a revision adds a team, or someone changes team. See the differences would show them its wording, which a rule below forbids, so for now they're only told that it can't be compared. Even Now says is left out, since it shows which lines that edition had. No other edition is used in its place, since that could hide a change from the one that they acknowledged.
 
 ## Rules that always hold
 
@@ -32,7 +32,9 @@ None.
 - Only a notice's latest edition can be on the board or be answered. A replaced one stays replaced, and can't be put back, edited, revised, clarified, asked about or reminded of.
 - An attempt or an acknowledgement counts only for the edition it was made on. Revising never changes or removes one, or the wording that it was made on.
 - No edition of a revised notice can be deleted.
-- Staff open only the editions that are for their team, and get no link to any other, and none of its wording. Acknowledging one edition reveals nothing that another holds back.
+- Staff open only the editions that are for their team, and get no link to any other, and none of its wording, even in a comparison. Acknowledging one edition reveals nothing that another holds back.
+- Every line that a comparison lists is in the one text and not in the other, and it leaves no such line out.
+- Looking at the differences is never an attempt or an acknowledgement.
 - A person's record agrees with the roster of every notice on the board, and has each of their acknowledgements once. It shows nothing about picks or tries.
 - A spreadsheet shows any name or title in a record's download as text, in one cell, and never runs it as a formula.
 
@@ -43,9 +45,13 @@ None.
 - Every edition after the first has a What changed, of up to 300 characters. A first edition has none, and nor does a copy, which is an unrelated notice.
 - A revision is refused if the old edition was revised, edited or clarified since the form opened. After an edit or a clarification, the reviser can say that they've read it, and send what they typed. Archiving, a reminder, an answer or an edit that has been undone doesn't stop it.
 - An edition's screen tells you the last earlier edition that you acknowledged, and when, even if that one is no longer for your team. A replaced one links to the latest only if you may open that.
+- Every edition after the first has See the differences, even if it's archived or replaced. It begins closed. It compares the edition with the last earlier one that you acknowledged, or with the one just before if there's none. A manager always gets the one just before, even if they acknowledged one as staff.
+- A comparison gives the earlier title if that differs, and then the lines that the text no longer says and now says, each once and in its text's order. Questions, choices and clarifications aren't compared.
+- A line ends at a typed line break. Blank lines don't count, and nor do spaces at either end of a line or of a title, including tabs and no-break spaces. Any other difference does, even capitals. Moving or repeating a line doesn't.
+- On a replaced edition, your answer is said to have been right for that edition. On any other, even an archived one, it's "That's right."
 - Managers can still reply to, show and remove what was asked on a replaced edition. What's waiting there counts toward the latest edition's "to reply to", while that's on the board.
 - Managers see the history on every notice, even one that has only its first edition.
-- A record lists acknowledgements by the time that they show, newest first. Nobody is outstanding there on an archived or replaced edition, though its own roster still says who hadn't acknowledged it.
+- A record lists acknowledgements by the time that they show, newest first. Nobody is outstanding there on an archived or replaced edition, though its own roster still says who hadn't acknowledged it. Either list takes one line when it's empty.
 - In a download, a name or a title that has a digit, or could be taken for a formula, gets a ' in front, which some spreadsheets show. Otherwise "1 May" would become a date. Due is filled in on acknowledged rows too.
 - A question's choices have to differ by more than capitals or spacing.
 - An answer is refused, and isn't counted, if the notice was edited or clarified after the person's screen showed it.
