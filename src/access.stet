@@ -42,7 +42,7 @@ pub fn notice(db: State, user: User, id: Str) -> Notice {
   fail calls.not_found(no_such_notice)
 }
 
-fn may_open(db: State, user: User, found: Notice) -> Bool {
+pub fn may_open(db: State, user: User, found: Notice) -> Bool {
   roles.is_manager(user.role) or is_for(found, db.team_of.get(user.id))
 }
 
@@ -51,6 +51,13 @@ pub fn latest_id(db: State, user: User, id: Str, found: Notice) -> Text? {
   if not found.is_replaced() { return none }
   last_id = try db.edition_ids(id, found).last()
   if may_open(db, user, try db.notices.get(last_id)) { last_id } else { none }
+}
+
+// The id of the edition that `user` compares this one with, given the last earlier one that they
+// acknowledged. They may not be allowed to open it.
+pub fn compared_id(user: User, found: Notice, acknowledged_id: Text?) -> Text? {
+  previous_id = try found.revision?.previous_id
+  if roles.is_manager(user.role) { previous_id } else { acknowledged_id else previous_id }
 }
 
 pub fn notice_to_answer(db: State, user: User, id: Str) -> Notice {

@@ -189,6 +189,27 @@ test "staff can't tell what an edition that's for another team says" with scenar
   })
 }
 
+// The secret is whether Kitchen's edition had the same title and text as the next, which is for
+// everyone. Even a list of that one's own new lines would tell.
+test "a comparison tells staff nothing of an edition that's for another team" with scenarios {
+  set_time_limit(5m)
+  two_worlds.run(play, worlds => {
+    (maya, di) = (new_manager("maya"), joined("di"))
+    kitchen = maya.send(Server.teams.add("Kitchen"))
+    saved = fixtures.for_teams("Knives", [kitchen])
+    first = maya.send(Server.posting.post(saved))
+    var next = saying(two_hour_limit(maya, first), "Yes")
+    next.addressing.team_ids = []
+    _ = worlds.secretly_either(
+      owner: maya,
+      outsiders: [di],
+      () => maya.post_call(Server.posting.update(first, Edit.of(saved, saying(saved, "Yes")))),
+      () => maya.post_call(Server.posting.update(first, Edit.of(saved, saying(saved, "No")))),
+    )
+    expect picks(di, maya.send(revising(maya, first, next)), every_four_hours)
+  })
+}
+
 // The notice with this word in each part of its wording.
 fn saying(take typed: Details, word: Str) -> Details {
   edit wording = typed.wording

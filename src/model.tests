@@ -13,6 +13,7 @@ import ./reading
 import ./record
 import ./results
 import ./roster
+import ./saved/notice_rows { Body }
 import ./teams
 import ./upkeep
 
@@ -52,6 +53,10 @@ data Model {
   clarified_after: Int = 0,
   is_archived: Bool = false,
   replaced: List<Outcome> = [],
+}
+
+fn text_of(edition: Int) -> Text {
+  if edition == 1 { fixtures.fridge_notice().wording.body } else { "This is edition {edition}." }
 }
 
 fn Model.outcome(self) -> Outcome {
@@ -121,6 +126,7 @@ fn Shop.act(edit self, edit model: Model, action: Action) {
       model.revise()
       var typed = @admin.send(Server.posting.details(@id))
       typed.wording.what_changed = "It's clearer."
+      typed.wording.body = Body.of(text_of(model.replaced.size + 1)) else panic("that's short")
       @id = @admin.send(revising(@admin, @id, typed))
     }
     :clarify if model.is_archived => { expect @admin.send(clarifying(@admin, @id)) fails _ }
@@ -189,7 +195,24 @@ fn Shop.compare_with(self, model: Model) {
     == model.replaced + [model.outcome()]
   for i, person in model.people {
     compare_record(@admin.send(Server.record.of(@staff[i].1)), model, person, awaited.has(person))
+    if person.is_in_kitchen or person.is_manager {
+      compare_differences(@staff[i].0.send(Server.reading.open(@id)).comparison, model, person)
+    }
   }
+}
+
+fn compare_differences(found: reading.Comparison?, model: Model, person: Person) {
+  latest = model.replaced.size + 1
+  var earlier = latest - 1
+  if not person.is_manager and person.replaced_editions_acknowledged.max() is some(edition) {
+    earlier = edition
+  }
+
+  expect (found is none) == (latest == 1)
+  shown = found else return
+  expect shown.edition == earlier
+  expect shown.differences?.no_longer_says == [text_of(earlier)]
+  expect shown.differences?.now_says == [text_of(latest)]
 }
 
 fn compare_record(found: record.Record, model: Model, person: Person, is_awaited: Bool) {
@@ -234,5 +257,22 @@ test "someone who is promoted or moved keeps their answer, and stops being outst
     :pick_rightly(:cy),
     :change_role(:di),
     :pick_rightly(:di),
+  ])
+}
+
+test "someone compares with the last edition that they acknowledged, except while they're a manager"
+    with scenarios {
+  play_out([
+    :pick_rightly(:ann),
+    :pick_rightly(:bo),
+    :revise,
+    :pick_rightly(:bo),
+    :pick(:ann, 3),
+    :revise,
+    :revise,
+    :change_role(:ann),
+    :change_role(:ann),
+    :pick_rightly(:ann),
+    :archive_or_put_back,
   ])
 }

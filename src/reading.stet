@@ -3,6 +3,7 @@ import time
 import server/backend { User }
 import ./access
 import ./account
+import ./differences { Differences }
 import ./news { News }
 import ./saved/answer_rows { Acknowledgement }
 import ./saved/notice_rows { Message, Notice, Version }
@@ -17,6 +18,10 @@ pub fn signed(db: State, text: Message, writer_id: Str, at: Moment) -> SignedTex
 
 // This has no id or wording, since that edition may no longer be for the reader's team.
 pub data EarlierAcknowledgement { edition: Int, at: Moment }
+
+// `edition` is the earlier one's number. If that isn't for the reader's team, `differences` is
+// none.
+pub data Comparison { edition: Int, differences: Differences? }
 
 // `wrong_choices` and both acknowledgements are the reader's own. For staff, `is_unclear` is false.
 pub data ShownNotice {
@@ -37,6 +42,7 @@ pub data ShownNotice {
   wrong_choices: List<Int>,
   acknowledgement: Acknowledgement?,
   acknowledged_earlier: EarlierAcknowledgement?,
+  comparison: Comparison?,
   unread: News?,
 }
 
@@ -64,6 +70,7 @@ export query open(user: User, db: State, id: Text) -> ShownNotice {
 
   notice = access.notice(db, user, id)
   answer = access.own_answer(db, user, id)
+  acknowledged_id = last_acknowledged_id(db, user, id, notice)
   may_edit = access.may_rewrite(user.id, user.role, notice) and not notice.is_replaced()
   ShownNotice {
     id,
@@ -84,21 +91,38 @@ export query open(user: User, db: State, id: Text) -> ShownNotice {
     may_delete: may_edit and not notice.has_other_editions() and not db.has_been_tried(id),
     wrong_choices: answer?.wrong_choices else [],
     acknowledgement: answer?.acknowledgement,
-    acknowledged_earlier: acknowledged_earlier(db, user, id, notice),
+    acknowledged_earlier: acknowledged_earlier(db, user, acknowledged_id),
+    comparison: compare(db, user, notice, acknowledged_id),
     unread: news.unread(db, user, id, notice),
   }
 }
 
-// The last edition before this one that `user` acknowledged.
-fn acknowledged_earlier(db: State, user: User, id: Str, notice: Notice) -> EarlierAcknowledgement? {
-  earlier_id = try db.edition_ids(id, notice).last_where(other_id => {
+// The id of the last edition before this one that `user` acknowledged.
+fn last_acknowledged_id(db: State, user: User, id: Str, notice: Notice) -> Text? {
+  db.edition_ids(id, notice).last_where(other_id => {
     access.own_answer(db, user, other_id)?.acknowledgement is not none
       and db.notices.get(other_id) is some(other)
       and other.edition() < notice.edition()
   })
+}
 
+fn acknowledged_earlier(db: State, user: User, acknowledged_id: Text?) -> EarlierAcknowledgement? {
+  earlier_id = try acknowledged_id
   EarlierAcknowledgement {
     edition: try db.notices.get(earlier_id)?.edition(),
     at: try access.own_answer(db, user, earlier_id)?.acknowledgement?.at,
+  }
+}
+
+fn compare(db: State, user: User, notice: Notice, acknowledged_id: Text?) -> Comparison? {
+  earlier_id = try access.compared_id(user, notice, acknowledged_id)
+  earlier = db.notices.get(earlier_id) else panic("no edition of a revised notice is deleted")
+  Comparison {
+    edition: earlier.edition(),
+    differences: if access.may_open(db, user, earlier) {
+      differences.between(earlier.wording, notice.wording)
+    } else {
+      none
+    },
   }
 }
