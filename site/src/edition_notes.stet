@@ -1,7 +1,8 @@
 // What a notice's screen says first, if it has other editions.
 import icons { Icon }
 import locale
-import ../../src/reading { ShownNotice }
+import ../../src/differences { Differences }
+import ../../src/reading { Comparison, ShownNotice }
 
 pub view EditionNotes(notice: ShownNotice) {
   if notice.is_replaced {
@@ -28,6 +29,42 @@ pub view EditionNotes(notice: ShownNotice) {
           "You acknowledged edition {earlier.edition} on {locale.date_time(earlier.at)}."
         </p>
       }
+      if notice.comparison is some(comparison) { <SeeDifferences comparison={comparison}/> }
     </aside>
   }
+}
+
+view SeeDifferences(comparison: Comparison) {
+  <details class="differences">
+    <summary class="primary">"See the differences"</summary>
+    <div class="stack">
+      if comparison.differences is some(found) {
+        <p class="byline">"Compared with edition {comparison.edition}"</p>
+        <DifferenceLists found={found}/>
+      } else {
+        <p>"Edition {comparison.edition} isn't for your team, so this one can't be compared with it."</p>
+      }
+    </div>
+  </details>
+}
+
+view DifferenceLists(found: Differences) {
+  if found.earlier_title is none and found.no_longer_says.is_empty() and found.now_says.is_empty() {
+    <p>"The title and the text are the same."</p>
+  }
+  if found.earlier_title is some(title) {
+    <div><h2>"Earlier title"</h2><p class="written">{title}</p></div>
+  }
+  <LineList class="no-longer-says" heading="No longer says" lines={found.no_longer_says}/>
+  <LineList class="now-says" heading="Now says" lines={found.now_says}/>
+}
+
+view LineList(heading: Str, lines: List<Text>, ...div) {
+  if lines.is_empty() { return }
+  <div ...>
+    <h2>{heading}</h2>
+    <ul aria-label={heading}>
+      for line in lines { <li class="written">{line}</li> }
+    </ul>
+  </div>
 }
