@@ -1,6 +1,7 @@
 import test_tabs { BrowserTab, css }
 import server/scenarios { TestClient, anonymous, wait }
 import ./account { signed_in }
+import ./closing_up { play_closing_up }
 import ./fixtures {
   at_closing, due_on, every_four_hours, fridge_notice, new_manager, picks, posted,
 }
@@ -44,6 +45,20 @@ test "a record has what someone is outstanding on, and each edition that they've
 
     for tab in [anns, cys] { tab.reload() }
     expect cells(anns) == [[], acknowledged] and cells(cys) == [[], []]
+  })
+}
+
+test "an empty list takes one line on a phone" {
+  (name, part, words) = each(
+    ("Ann", "outstanding", "Nothing is outstanding."),
+    ("Cy", "acknowledged", "Nothing has been acknowledged yet."),
+  )
+  play_closing_up(:this_release, kitchen => {
+    expect picks(kitchen.ann, kitchen.ids[2], every_four_hours)
+    tab = kitchen.maya.open_tab("/people/{id_of(kitchen.maya, name)}")
+    tab.resize(360, 640)
+    under_heading = css(".{part} > :not(h2)")
+    expect tab.texts(under_heading) == [words] and tab.bounding_box(under_heading).height < 30.0
   })
 }
 

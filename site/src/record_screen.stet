@@ -47,7 +47,12 @@ view Lines(lines: List<Line>, are_done: Bool, label: Str, empty: Str) {
   ]
   live table = data_table.table(lines, line => line.id, @columns)
 
-  <data_table.Table table={@table} label={label} empty={empty}>
+  // The table's own empty state would fill a third of a phone's screen.
+  if lines.is_empty() {
+    <p class="muted">{empty}</p>
+    return
+  }
+  <data_table.Table table={@table} label={label}>
     view cell(line, field) {
       match field {
         "title" => <a class="row-link" href="/notices/{line.id}">{line.title}</a>
