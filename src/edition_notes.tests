@@ -2,13 +2,15 @@
 import test_tabs { css }
 import server/scenarios { TestClient, becomes_true, wait }
 import ./board
-import ./fixtures { picks }
+import ./closing_up { play_closing_up }
+import ./fixtures { every_four_hours, picks }
 import ./hot_holding {
   SavedBy, Shop, four_hours, play_hot_holding, revises, revising, two_hour_limit, two_hours,
 }
 import ./people
 import ./reading
 import ./teams
+import ./upkeep
 
 with scenarios, test_tabs
 
@@ -48,6 +50,20 @@ test "a replaced edition says that it's out of date, and links to the latest" {
     tab.click("Read the latest edition")
     expect tab.address() == "/notices/{third}"
       and not tab.is_visible("This edition is out of date.")
+  })
+}
+
+test "an answer is only said to be right for its own edition once that's replaced" {
+  play_closing_up(:this_release, kitchen => {
+    expect picks(kitchen.ann, kitchen.ids[2], every_four_hours)
+    kitchen.maya.send(Server.upkeep.set_archived(kitchen.ids[2], each(false, true)))
+    for (person, id, words) in [
+      (kitchen.ann, kitchen.ids[2], "That's right."),
+      (kitchen.bo, kitchen.ids[1], "That was right for this edition."),
+    ] {
+      told = person.open_tab("/notices/{id}").texts(css(".question [role=status]"))
+      expect told[0].starts_with("{words} You acknowledged this on Mar 1, 2027")
+    }
   })
 }
 

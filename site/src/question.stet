@@ -68,7 +68,8 @@ view Acknowledged(notice: ShownNotice, acknowledgement: Acknowledgement) {
     </p>
   }
   <p role="status">
-    "That's right. You acknowledged this on {locale.date_time(acknowledgement.at)}."
+    if notice.is_replaced { "That was right for this edition." } else { "That's right." }
+    " You acknowledged this on {locale.date_time(acknowledgement.at)}."
   </p>
   <div><a class="button" href="/"><Icon name={icons.arrow_left}/>"Back to the board"</a></div>
 }
