@@ -5,7 +5,32 @@ import ./saved/notice_rows { Title, Wording }
 // `earlier_title` is none if the titles are the same.
 pub data Differences { earlier_title: Title?, no_longer_says: List<Text>, now_says: List<Text> }
 
+pub spec fn Differences.are_between(self, earlier: Wording, later: Wording) -> Bool {
+  lists_just_what_is_lacking(@no_longer_says, earlier.body, later.body)
+    and lists_just_what_is_lacking(@now_says, later.body, earlier.body)
+    and if unicode.trim(earlier.title) == unicode.trim(later.title) {
+      @earlier_title is none
+    } else {
+      @earlier_title == earlier.title
+    }
+}
+
+spec fn lists_just_what_is_lacking(listed: [Text], text: Str, other: Str) -> Bool {
+  listed.all_distinct(line => line) and every line: Text {
+    listed.has(line) == (says(text, line) and not says(other, line))
+  }
+}
+
+spec fn says(text: Str, line: Str) -> Bool {
+  line.size > 0 and any typed in text.lines() { unicode.trim(typed) == line }
+}
+
 pub fn between(earlier: Wording, later: Wording) -> Differences {
+  claim result.are_between(earlier, later)
+
+  // Nobody is sent looking for a change in a text that has none.
+  claim if earlier.body == later.body { result.no_longer_says.size + result.now_says.size == 0 }
+
   is_retitled = unicode.trim(earlier.title) != unicode.trim(later.title)
   Differences {
     earlier_title: if is_retitled { earlier.title } else { none },
@@ -16,10 +41,14 @@ pub fn between(earlier: Wording, later: Wording) -> Differences {
 
 // The lines of `text` that `other` lacks, each once, in the order that they first come.
 fn lines_only_in(text: Str, other: Str) -> List<Text> {
+  claim lists_just_what_is_lacking(result, text, other)
+
   shared = Set.of(lines_of(other))
   Set.of(lines_of(text).filter(line => not shared.has(line))).into_list()
 }
 
 fn lines_of(text: Str) -> List<Text> {
+  claim every line: Text { result.has(line) == says(text, line) }
+
   text.lines().map(line => Text(unicode.trim(line))).filter(line => not line.is_empty())
 }

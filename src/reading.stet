@@ -5,6 +5,7 @@ import ./access
 import ./account
 import ./differences { Differences }
 import ./news { News }
+import ./roles { Role }
 import ./saved/answer_rows { Acknowledgement }
 import ./saved/notice_rows { Message, Notice, Version }
 import ./state { State }
@@ -67,6 +68,27 @@ export query open(user: User, db: State, id: Text) -> ShownNotice {
 
   // Nobody gets a link to an edition that isn't for them.
   claim if succeeds and result.latest_id is some(latest_id) { db.is_readable_by(latest_id, user) }
+
+  // Every edition but the first is compared with an earlier one.
+  claim if succeeds and db.notices.row(id) is some(saved) {
+    (result.comparison is none) == (saved.revision is none)
+  }
+
+  // The differences are true to what's saved, and are sent just when the reader may open the
+  // earlier edition. That's the one just before, or for staff it may be one that they acknowledged.
+  claim if succeeds and db.notices.row(id) is some(saved) and result.comparison is some(shown) {
+    any earlier_id: Text {
+      db.notices.row(earlier_id) is some(earlier)
+        and shown.edition == (earlier.revision?.edition else 1)
+        and (shown.differences is not none) == db.is_readable_by(earlier_id, user)
+        and (if shown.differences is some(found) {
+          found.are_between(earlier.wording, saved.wording)
+        })
+        and (saved.revision?.previous_id == earlier_id
+          or (user.role < Role.manager.rank()
+            and db.acknowledged_at(earlier_id, user.id) is not none))
+    }
+  }
 
   notice = access.notice(db, user, id)
   answer = access.own_answer(db, user, id)

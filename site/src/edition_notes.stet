@@ -42,7 +42,9 @@ view SeeDifferences(comparison: Comparison) {
         <p class="byline">"Compared with edition {comparison.edition}"</p>
         <DifferenceLists found={found}/>
       } else {
-        <p>"Edition {comparison.edition} isn't for your team, so this one can't be compared with it."</p>
+        <p>
+          "Edition {comparison.edition} isn't for your team, so this one can't be compared with it."
+        </p>
       }
     </div>
   </details>
