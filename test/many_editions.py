@@ -1,6 +1,7 @@
 #!/usr/bin/env python3
 # Has the built server take one notice through 1,000 editions, with every text at its limit. Ann
 # acknowledges each and asks about it. It then reads back all that lists them, and prints the times.
+# Last, it compares two more editions that have as many different lines as will fit.
 import contextlib
 import csv
 import http.client
@@ -93,6 +94,18 @@ with serving("maya@example.com"):
     rows = list(csv.DictReader(io.StringIO(sheet)))
     assert [int(row["Edition"]) for row in rows] == list(range(editions, 0, -1))
     assert {row["Notice"] for row in rows} == {"'" + typed["wording"]["title"]}
+
+    lines = [chr(0x20000 + n) for n in range(5_000)]
+    for half in [lines[:2_500], lines[2_500:]]:
+        original = {"details": typed, "round": 0}
+        typed = notice("é" * 300)
+        typed["wording"]["body"] = "\n".join(half)
+        ids.append(maya.call("posting/revise", id=ids[-1], seen=original, typed=typed))
+
+    for person, edition, dropped in [(ann, editions - 1, ["é" * 5_000]), (maya, editions + 1, lines[:2_500])]:
+        found = {"no_longer_says": dropped, "now_says": lines[2_500:]}
+        assert person.call("reading/open", id=ids[-1])["comparison"] == {"edition": edition, "differences": found}
+        last_times[f"comparing with edition {edition}"] = last_times.pop("reading/open")
 
 for label, seconds in last_times.items():
     print(f"{label}: {seconds * 1000:.0f} ms")
