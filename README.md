@@ -4,7 +4,7 @@ A staff notice board where acknowledging a notice means answering one question a
 
 Managers post to everyone or to some teams. They see who is outstanding and which wrong choice drew the most first attempts, and they clarify, reply and send reminders. Only they see that a notice is marked unclear. Staff answer, try again if they must, and ask underneath.
 
-When a notice has to change, its writer revises it, and everyone acknowledges the new edition. Each person has a record of the editions that they've acknowledged, which managers can download. NOTES.md has the rules.
+When a notice has to change, its writer revises it, and everyone acknowledges the new edition. See the differences shows them which lines changed. Each person has a record of the editions that they've acknowledged, which managers can download. NOTES.md has the rules.
 
 ## Starting it
 
@@ -12,7 +12,7 @@ When a notice has to change, its writer revises it, and everyone acknowledges th
 
 That needs Node 22.15 or later. Open http://127.0.0.1:8081, sign in, and invite your staff under People. With no mail settings, `stet run` prints each invitation's link. Any admin can demote or disable another.
 
-The checks are `stet prove --thorough` and `stet test --thorough --scripts`.
+The checks are `stet prove --thorough` and `stet test --thorough --scripts`. The tests that measure a phone's screen need Chromium.
 
 ## What's proved
 The proofs are about the server, where each edition is a notice of its own. They assume that Stet's store and sign-in work as they say, and they say nothing of a call that panics, or of how long one takes.
@@ -48,6 +48,8 @@ It's also proved that every edition but the latest is replaced and archived, so 
 - A revision is only accepted from a form that has the old edition's current wording, right choice, teams, due date and number of clarifications. It puts what was sent on the board under the reviser's name, with no clarifications, and touches no answer, count or comment. That a valid one is accepted, and that it starts with no answers or comments, is only tested.
 - Staff can open just the notices that are for them, and their board and archive list all of those and no others. Managers get every notice.
 - A replaced edition only links to one that its reader may open. That this is the latest is only tested.
+- Every edition after the first comes with a comparison. Each line that it lists is in the one text and not in the other, and it has every such line, once. It gives the earlier title just when that differs. Blank lines, and spaces at either end of a line or a title, don't count. The order of the lines is only tested.
+- A comparison names the edition that it's with, and has differences just when its reader may open that one. For a manager that's the one just before, and for staff it's that or one that they acknowledged. That staff get the last earlier edition of this notice that they acknowledged is only tested.
 - A notice's screen is sent all of its clarifications. It, the board and the archive say that you've acknowledged just when you have.
 - A comment is accepted, and saved as written, just when you're staff, the notice is on your board and fewer than ten of yours are waiting there.
 - Show to all is only accepted from a screen that has the comment's current reply, and a reply from one that's right about whether it's shown to all. That those are otherwise accepted is only tested.
@@ -66,11 +68,12 @@ The proofs don't cover those. A release won't start unless its counts match its 
 - That visitors are refused, and that staff are refused by the exports for managers.
 - That the whole server keeps its secrets, through every route that it has. Tests change the right choice, a colleague's pick, whether they've made one, or their comment, and compare what staff are sent. For the right choice, they also send every pick after a rewording, a clarification, an archiving, a change of teams and a revision.
 - That staff are sent none of the wording of an edition that isn't for their team, and are told the last earlier one that they acknowledged.
-- That the marks, results, rosters, totals, histories and records that the server sends match a plain model, through generated picks, revisions, changes of team and role, and crashes.
+- That opening See the differences is no attempt or acknowledgement. They come with the notice, from a query, which can't save anything.
+- That the marks, results, rosters, totals, histories, records and comparisons that the server sends match a plain model, through generated picks, revisions, changes of team and role, and crashes.
 - That the flags for news match a plain model, through generated clarifications, replies, crashes and jumps of the clock.
 - That what's waiting on a replaced edition counts toward the latest, and the dot on Archive.
 - A record's download. Tests read it back as CSV, and look for the mark that keeps a cell as text. None opens it in a spreadsheet.
-- That earlier releases' data opens with its marks and unread news, shows each team once, and can be revised. src/upgrade.tests and src/hot_holding.tests each use a small data folder that one saved.
+- That earlier releases' data opens with its marks and unread news, shows each team once, and can be revised and compared. src/upgrade.tests, src/hot_holding.tests and src/closing_up.tests each use a small data folder that one saved.
 - Reminders, who gets them and what they say, due dates, removing a team, and accounts, including that an invitation can't rename a manager.
 - That a manager's drafts are erased from the device when they sign out.
 - All that the page shows, including that it sends the choice that you pressed, and what happens with screens that are out of date, people who act at once, lost replies and crashes.
@@ -80,7 +83,7 @@ The limits on texts, and that a question has two to six choices, are checked as 
 ## Finding your way
 - src/saved/ has the rows, src/state.stet the tables and the list of rules, and src/rules.stet what each rule means. src/privacy.stet has proofs and nothing that runs.
 - src/access.stet says who may see and do what. The rest of src/ exports what the screens in site/src/ call.
-- The page uses Stet's look, data table, dialogs, menus, tabs, toasts, avatars and icons. It leaves out combobox's MultiSelect, since a few teams are easier to see and tick as checkboxes. It has no tooltips or shortcuts, since staff will mostly be on phones. A notice's history is a list and not a data table, since each entry has a paragraph and sits in a narrow column.
+- The page uses Stet's look, data table, dialogs, menus, tabs, toasts, avatars and icons. It leaves out combobox's MultiSelect, since a few teams are easier to see and tick as checkboxes. It has no tooltips or shortcuts, since staff will mostly be on phones. A notice's history is a list and not a data table, since each entry has a paragraph and sits in a narrow column. See the differences leaves out extra/diff_view, which needs both whole texts and shows a moved line as a change.
 
 ## Putting it online
 Stet's pages are experimental, and `stet doc KNOWN.pages` lists their known bugs.
