@@ -1,0 +1,33 @@
+# Reviews
+
+## 2027-01-08, at d3ecc9e
+**Tried on the built server:** 500 generated comparisons against a plain model, odd titles, names and addresses in downloads and invitations, the edges of due dates, a mail relay that refuses some people, two admins demoting each other, racing picks with a kill and a restart, and 2,000 notices with 1,000 staff (the slowest call took 0.6 s). **Tried on the page:** drafts through reloads and other people's changes, screens that are out of date or hidden, a bad network, and a phone's width.
+
+I found no way for staff to learn a right choice, and no wrong count, mark or comparison. There was no spreadsheet to open a download in.
+
+### Bugs, worst first
+1. **A revision that's picked up again undoes someone else's edit, with no warning.**
+   - Input: Maya posts "Fridge checks" for everyone, opens Revise, and types a title and What changed. The admin edits the notice, giving it a new text and right choice, and making it for Office only. Maya reloads, or goes to the board and back to Revise. The form has the admin's version, and offers her draft, of which it lists only those two fields. She presses Continue here, and then Post new edition.
+   - Right: it's refused until she has read the edit, as it is if she stays on the form (NOTES.md, "A revision is refused if…"). At the least, fields that she never touched keep the admin's changes.
+   - Seen: it's posted. Edition 2 has the old text and the old right choice, and is for everyone, so Ann, who isn't in Office, has it on her board. A change of teams alone is undone too, on a notice that has been tried.
+2. **What a manager has typed under Edit is erased when someone answers.**
+   - Input: Maya opens Edit on an untried notice, and rewrites its text. Before she saves, Ann picks a choice.
+   - Right: the edit can't be saved, but her words stay where she can copy them into a revision. NOTES.md keeps a half-written notice, and the page quotes a half-written question or clarification when its form goes.
+   - Seen: the form says that the wording is fixed, and the old text replaces hers. A reload, Back and Revise don't bring it back.
+3. **A choice with a link or a long address runs off a phone's screen.**
+   - Input: the choice `https://intranet.example.com/food_safety/fridge_temperature_log_2027`, or "Email occupationalhealth.referrals@examplehospital.org", on a screen 390 pixels wide.
+   - Right: it wraps, as the same link does in the text and the question. README.md says that staff will mostly be on phones.
+   - Seen: the page scrolls sideways. The link makes it 585 pixels wide, so its end, which may be all that tells two choices apart, is off the screen. When it's the wrong choice that drew the most, the manager's unclear warning runs off too.
+4. **Yesterday is accepted as a new due date.**
+   - Input: at 09:00 UTC on March 1, in a browser on UTC, Maya posts a notice that's due on February 28.
+   - Right: it's refused. NOTES.md says "A new due date can't be in the past."
+   - Seen: it's posted, and staff at once see "Was due Feb 28". The built server did refuse yesterday at 12:55 UTC.
+
+### For the owner to decide
+I saw each of these. Most look deliberate, but each could hurt someone.
+- **Someone who changes team loses what they acknowledged.** Ann acknowledges edition 1 for Kitchen and leaves Kitchen, and edition 2 is for everyone. She's told that she acknowledged edition 1, but gets no differences (the open question in NOTES.md). She can't open it either, so she can't read a reply to what she asked there, though NOTES.md says "You always see your own, and its reply."
+- **A screen that's left open uses up a flag.** Ann acknowledges, and leaves the notice showing. Three hours later Maya clarifies it. That counts as read, so Ann's board never flags it. A hidden tab keeps the flag.
+- **A half-written edit isn't kept as a new notice or a revision is.** It was gone 25 hours after its tab was closed, with the manager still signed in.
+- **"4°C" and "4 °C" can be a question's right and wrong choices,** though NOTES.md says that choices differ by more than spacing. So can "Yes" with and without a zero-width space, which look the same.
+- **A manager can take another's name,** even "Admin", and staff then can't tell whose notice or reply it is.
+- **A former manager's first attempt counts on their own notice,** though they know the answer, which makes it less likely to be marked unclear.
