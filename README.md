@@ -15,16 +15,16 @@ That needs Node 22.15 or later. Open http://127.0.0.1:8081, sign in, and invite 
 The checks are `stet prove --thorough` and `stet test --thorough --scripts`. The tests that measure a phone's screen need Chromium.
 
 ## What's proved
-The proofs are about the server, where each edition is a notice of its own. They assume that Stet's store and sign-in work as they say, and they say nothing of a call that panics, or of how long one takes.
+The proofs are about the server, where each edition is a notice of its own, and what someone asks underneath one is a comment. They assume that Stet's store and sign-in work as they say, and they say nothing of a call that panics, or of how long one takes. They know people by their accounts, so it's only tested that the right name is shown beside a notice, a comment or an acknowledgement.
 
 ### The right choice stays hidden
-src/privacy.stet has these, for each query and mutation on the board's data that staff can call today.
+src/privacy.stet has these proofs.
 - What staff read, and what they're told when they ask, remove a comment or mark news as read, doesn't depend on any right choice, on whether a colleague has tried or was right, on a count of attempts or on the unclear mark. That includes refusals.
-- A refused pick says nothing about which choice is right. An accepted one says only whether that choice is, and is saved as a try, unless they had already acknowledged.
+- A refused pick says nothing about which choice is right. An accepted one says only whether the picked choice is right. It's saved as a try, unless they had already acknowledged.
 - Whichever choice a manager marks as right when posting, editing or revising, what staff can see is the same.
-- Until you acknowledge an edition, you're only sent your own comments on it and those that a manager has shared, whichever other editions you've acknowledged.
+- Until you acknowledge an edition, the comments listed under it are only your own and those that a manager has shared, whichever other editions you've acknowledged. That a colleague's comment reaches you in no other way is only tested.
 
-These stop at the exports that the file lists, so a new one is only tested until it's added there. A manager can still give the answer away in their own words, and so can a colleague across the room.
+These cover the requests about the board that staff can make today. A new one is only tested until it's added to that file. A manager can still give the answer away in their own words, and so can a colleague across the room.
 
 ### Every change keeps the rules
 These hold for every change that the server can save, even by a mutation that's added later. Each is also checked as a change is saved.
@@ -36,33 +36,35 @@ These hold for every change that the server can save, even by a mutation that's 
 - A clarification always clears the mark, and nothing else does. It stays as it was written, for as long as its notice exists.
 - Only managers change notices, teams and names, and only its writer or an admin edits, revises or deletes a notice.
 - An edition is only replaced in the change that adds the next, which takes the next number. That archives it, and leaves the rest of it as it was. From then on it never changes, and nor does its right choice. No edition of a revised notice is deleted.
-- A notice, a clarification, a comment and a reply are each saved under the account that sent them. An admin's edit leaves a notice under its writer's.
-- A comment only becomes shown to all by a manager's request to switch on Show to all for that comment. No action outside src/sharing.stet can do it, or call the one there that does.
-- Staff only ask about a notice that's on their board. They can't reply, share a comment, or remove one that's a colleague's or has a reply. Nor can they add one while ten of theirs on that notice are waiting for a reply. The index that counts those is only tested.
+- A notice, a clarification, a comment and a reply are each first saved under the account that sent them. That an admin's edit leaves a notice with its writer is only tested.
+- A comment is only shown to all when a manager switches on Show to all for it. No code outside src/sharing.stet can do that.
+- Staff only ask about a notice that's on their board. They can't reply, share a comment, or remove one that's a colleague's or has a reply. Nor can they add one while ten of theirs on that notice are waiting for a reply. Counting those is only tested.
 
 It's also proved that every edition but the latest is replaced and archived, so two are never on the board together.
 
-### Replies are true to what's saved
-- A pick is accepted just when you're staff, the notice is on your board, your screen is up to date and the choice is one of its own. What's saved is the choice that you sent. Once you've acknowledged, any pick on it succeeds and changes nothing.
+### What's accepted, and what's sent back
+- A pick is accepted just when you're staff, the notice is on your board, your screen is up to date and the choice is one of its own. What's saved is the choice that you sent. If you've already acknowledged a notice on your board, though, any pick on it succeeds and changes nothing.
 - A manager whose screen is up to date can always clarify a notice that isn't archived. A post or an edit that's accepted saves what was sent, including the right choice. That a valid one is accepted is only tested.
-- A revision is only accepted from a form that has the old edition's current wording, right choice, teams, due date and number of clarifications. It puts what was sent on the board under the reviser's name, with no clarifications, and touches no answer, count or comment. That a valid one is accepted, and that it starts with no answers or comments, is only tested.
-- Staff can open just the notices that are for them, and their board and archive list all of those and no others. Managers get every notice.
+- A revision is refused if the notice has been edited or clarified since the version that the page says the reviser read. That the page names the right version isn't proved, and a draft that's picked up again can undo someone's edit (see REVIEWS.md).
+- A revision puts what was sent on the board under the reviser's name, with no clarifications, and touches no answer, count or comment. That a valid one is accepted, and that it starts with no answers or comments, is only tested.
+- Staff can open just the notices that are for them, and their board and archive list all of those and no others. Managers can open every notice, and their archive lists every archived one. That a manager's board leaves none out, and has the right totals, is only tested.
 - A replaced edition only links to one that its reader may open. That this is the latest is only tested.
 - Every edition after the first comes with a comparison. Each line that it lists is in the one text and not in the other, and it has every such line, once. It gives the earlier title just when that differs. Blank lines, and spaces at either end of a line or a title, don't count. The order of the lines is only tested.
-- A comparison names the edition that it's with, and has differences just when its reader may open that one. For a manager that's the one just before, and for staff it's that or one that they acknowledged. That staff get the last earlier edition of this notice that they acknowledged is only tested.
-- A notice's screen is sent all of its clarifications. It, the board and the archive say that you've acknowledged just when you have.
+- A comparison gives the other edition's number, and shows the differences just when its reader may open that edition. A manager's is with the edition just before. A member of staff's is with that one, or with one that they acknowledged. That it's the last earlier edition of this notice that they acknowledged is only tested.
+- A notice's screen is sent all of its clarifications.
+- A notice's screen, the board and the archive are told that you've acknowledged just when you have.
 - A comment is accepted, and saved as written, just when you're staff, the notice is on your board and fewer than ten of yours are waiting there.
-- Show to all is only accepted from a screen that has the comment's current reply, and a reply from one that's right about whether it's shown to all. That those are otherwise accepted is only tested.
+- Switching on Show to all is refused if the comment's reply has changed since the screen showed it. A reply is refused if its screen is wrong about whether the comment is shown to all. That each is otherwise accepted is only tested.
 - Rename, under People, is only accepted for a member of staff, and changes nothing but that person's name. That it's then accepted, and saves what was typed, is only tested.
 - The mark that a manager is sent with a notice is its own, on its screen, on the board and in the archive. Staff are never sent one.
 - The results count the saved first attempts at each choice, overall and between clarifications. They name every wrong choice that drew the most, and no other, and they name at least one if any first attempt went to a wrong choice.
 - Of the accounts that are staff and not disabled, those outstanding are just the ones whom the notice is for, and who haven't acknowledged it. Those listed as having acknowledged are just the ones who did.
-- A record has someone outstanding on just those notices on the board whose rosters do. It has each of their acknowledgements once, and no others. Each row has its edition's own title, number, due date and status, and their time. The order of the rows is only tested.
+- A person's record lists a notice as outstanding just when it's on the board and they're outstanding on it. It has each of their acknowledgements once, and no others. Each row has its edition's own title, number, due date and status, and their time. The order of the rows is only tested.
 
-For the roster, the record and the manager's board, the proofs stop at the functions that build the lists. The exports that hand them the accounts are only tested, and so are that board's totals.
+For the roster, the record and the marks on a manager's board, the proofs cover building the lists. The code that fetches the accounts and sends the lists on is only tested.
 
 ### Rows that another release saved
-The proofs don't cover those. A release won't start unless its counts match its answers, each answer is under its owner's id, and each count is of a round that has begun. The proofs about the roster and about clearing the mark rest on the last two.
+Nothing proves that data from another release kept these rules. Instead, the server checks it, and won't start unless the counts match the answers, each answer is filed under the person who gave it, and no count belongs to an untried notice or to a clarification that doesn't exist. The proofs about the roster and about clearing the mark rest on the last two checks.
 
 ## What's only tested
 - That visitors are refused, and that staff are refused by the exports for managers.
