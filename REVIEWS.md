@@ -31,3 +31,32 @@ I saw each of these. Most look deliberate, but each could hurt someone.
 - **"4°C" and "4 °C" can be a question's right and wrong choices,** though NOTES.md says that choices differ by more than spacing. So can "Yes" with and without a zero-width space, which look the same.
 - **A manager can take another's name,** even "Admin", and staff then can't tell whose notice or reply it is.
 - **A former manager's first attempt counts on their own notice,** though they know the answer, which makes it less likely to be marked unclear.
+
+## 2027-01-08, second review, at 1f9bcfb
+The code hasn't changed since the review above, so its bugs are still open. This one looked elsewhere.
+
+**Tried on the built server, with Chromium:** signing out and ended sessions across tabs, passwords and invitation links, a change of role with a screen open, two managers editing one notice, Back and Forward, double clicks, searching a roster, dark mode, long names and titles at 320, 390 and 768 pixels, and whether live updates tell staff that a colleague has picked. **Tried without a page:** restarts with other ADMIN_EMAIL and SITE_URL settings, two servers on one folder, data files cut short or missing, a relay that stalls or defers some reminders, and 200 people answering with their boards open on 500 notices (the slowest pick took 25 ms). **In scenes:** sessions and invitations that expire, and random steps.
+
+I found three bugs, all on the page. I found no wrong count, mark or record, and nothing sent to staff that gives a right choice away. I didn't try Safari, Firefox or a backup.
+
+### Bugs, worst first
+1. **A half-written copy or revision is out of reach once its notice is deleted or revised.**
+   - Input: Maya chooses Copy to a new notice, and rewrites the text. She goes to the board, opens the original, deletes it, and presses New notice. Or she starts a revision and goes to the board, and the admin then revises that notice.
+   - Right: the page leads her back to what she wrote, at least to copy it. NOTES.md says that a half-written notice is kept on its writer's device, and the page does show her words if she's still on the form.
+   - Seen: nothing mentions the draft. New notice is blank, and it's not on the board or on either edition, whose old one no longer offers Revise. It's still stored, but only shows at the old form's address, which nothing links to.
+2. **A Hebrew or Arabic line with an English word in it is shown with its halves swapped.**
+   - Input: the text `קודם לרשום ב Excel ואז לנעול את הדלת`, which is "First log it in Excel and then lock the door".
+   - Right: read from the right, its words come in the order that they were typed.
+   - Seen: read from the right, it says "and then lock the door Excel first log it in". So does See the differences. An Arabic text and Arabic choices were swapped in the same way, which matters when the question is what comes first.
+3. **A link is cut off where you confirm removing a question.**
+   - Input: on a screen 390 pixels wide, Ann asks "Is it https://intranet.example.com/food_safety/fridge_temperature_log_2027", and presses Remove.
+   - Right: it wraps, as it does under the notice.
+   - Seen: it runs off the dialog's edge, needing 495 pixels of 352. This is like bug 3 above, in another place.
+
+### For the owner to decide
+I saw each of these.
+- **A second invitation takes someone out of their team, with no warning.** Sam Lee is invited to Kitchen, and hasn't joined. A manager invites the same address as "Sam", leaving the form at No team, and is only told that it's on its way. Sam is renamed, and is no longer outstanding on Kitchen's notices.
+- **A due date never shows its year.** On January 8, 2027, notices that are due tomorrow and in 2028 both say "Due Jan 9", on the board and in a record. So does one mistyped as 2072, which would never become overdue.
+- **A manager can't tell that an invitation no longer works.** After eight days People still says "Invited", and a reminder asks that person to answer, though they can't sign in or get a new link. Disable and then Enable also ends the link. In between, Invite again is offered, but says "That name or email address already has an account."
+- **Cancel erases a half-written revision at one press,** and Back doesn't restore it. Discard notice, in the same place on a new notice, asks first.
+- **A manager's screen is only hidden when their session ends.** The right choice is still in the page behind Sign in again, where someone at a shared computer could read it with the browser's tools. Signing out does clear it.
