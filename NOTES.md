@@ -31,6 +31,7 @@
 ### Editions and records
 - Only a notice's latest edition can be on the board or be answered. A replaced one stays replaced, and can't be put back, edited, revised, clarified, asked about or reminded of.
 - An attempt or an acknowledgement counts only for the edition it was made on. Revising never changes or removes one, or the wording that it was made on.
+- A revision never replaces an edit or a clarification made since it began, unless its reviser has said that they've read it.
 - No edition of a revised notice can be deleted.
 - Staff open only the editions that are for their team, and get no link to any other, and none of its wording, even in a comparison. Acknowledging one edition reveals nothing that another holds back.
 - Every line that a comparison lists is in the one text and not in the other, and it leaves no such line out.
@@ -43,7 +44,8 @@
 - An admin's edit stays under the writer's name. A revision goes under the reviser's, so after an admin's, the earlier writer can't edit or revise the new edition.
 - A revision goes on the board, even if the edition that it replaces was archived. It starts with no attempts, acknowledgements, mark, clarifications, questions or reminder.
 - Every edition after the first has a What changed, of up to 300 characters. A first edition has none, and nor does a copy, which is an unrelated notice.
-- A revision is refused if the old edition was revised, edited or clarified since the form opened. After an edit or a clarification, the reviser can say that they've read it, and send what they typed. Archiving, a reminder, an answer or an edit that has been undone doesn't stop it.
+- A revision begins when its form first opens, even if its draft is picked up later. Discarding a draft begins afresh, and so does opening the form again with nothing typed.
+- A revision is refused if the old edition was revised, edited or clarified since it began. After an edit or a clarification, the reviser can say that they've read it, which is kept with the draft, and post what the form shows. They're also asked to read it if their draft doesn't say when it began, as an earlier release's doesn't. Archiving, a reminder, an answer or an edit that has been undone doesn't stop it.
 - An edition's screen tells you the last earlier edition that you acknowledged, and when, even if that one is no longer for your team. A replaced one links to the latest only if you may open that.
 - Every edition after the first has See the differences, even if it's archived or replaced. It begins closed. It compares the edition with the last earlier one that you acknowledged, or with the one just before if there's none. A manager always gets the one just before, even if they acknowledged one as staff.
 - A comparison gives the earlier title if that differs, and then the lines that the text no longer says and now says, each once and in its text's order. Questions, choices and clarifications aren't compared.

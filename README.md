@@ -45,7 +45,7 @@ It's also proved that every edition but the latest is replaced and archived, so 
 ### What's accepted, and what's sent back
 - A pick is accepted just when you're staff, the notice is on your board, your screen is up to date and the choice is one of its own. What's saved is the choice that you sent. If you've already acknowledged a notice on your board, though, any pick on it succeeds and changes nothing.
 - A manager whose screen is up to date can always clarify a notice that isn't archived. A post or an edit that's accepted saves what was sent, including the right choice. That a valid one is accepted is only tested.
-- A revision is refused if the notice has been edited or clarified since the version that the page says the reviser read. That the page names the right version isn't proved, and a draft that's picked up again can undo someone's edit (see REVIEWS.md).
+- A revision is refused if the notice has been edited or clarified since the version that the page says the reviser read. That the page names the right version is only tested.
 - A revision puts what was sent on the board under the reviser's name, with no clarifications, and touches no answer, count or comment. That a valid one is accepted, and that it starts with no answers or comments, is only tested.
 - Staff can open just the notices that are for them, and their board and archive list all of those and no others. Managers can open every notice, and their archive lists every archived one. That a manager's board leaves none out, and has the right totals, is only tested.
 - A replaced edition only links to one that its reader may open. That this is the latest is only tested.
@@ -72,6 +72,7 @@ Nothing proves that data from another release kept these rules. Instead, the ser
 - That staff are sent none of the wording of an edition that isn't for their team, and are told the last earlier one that they acknowledged.
 - That opening See the differences is no attempt or acknowledgement. They come with the notice, from a query, which can't save anything.
 - That the marks, results, rosters, totals, histories, records and comparisons that the server sends match a plain model, through generated picks, revisions, changes of team and role, and crashes.
+- That a revision's form warns and refuses just when a plain model does, through generated edits, clarifications, answers, reloads, new tabs and discarded drafts, and then posts what it showed.
 - That the flags for news match a plain model, through generated clarifications, replies, crashes and jumps of the clock.
 - That what's waiting on a replaced edition counts toward the latest, and the dot on Archive.
 - A record's download. Tests read it back as CSV, and look for the mark that keeps a cell as text. None opens it in a spreadsheet.

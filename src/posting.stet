@@ -1,8 +1,10 @@
 // How managers post notices, and edit, revise or delete them.
 import calls { Edit, Seen }
+import json { Json }
 import time
 import server/backend { Tx }
 import server/private_rows { Private }
+import ../share/refusals { read_it_first }
 import ./access
 import ./roles { Manager }
 import ./saved/notice_rows { Addressing, Notice, Revision, Wording }
@@ -10,7 +12,15 @@ import ./state { State }
 import ./teams
 
 // What a manager fills in. It has the right choice, so it's never sent to staff.
-pub data Details { wording: Wording, right_choice: Int?, addressing: Addressing }
+// `last_read` stays on their device. It's how a revision's draft keeps its `Original`, as JSON.
+pub data Details {
+  wording: Wording,
+  right_choice: Int?,
+  addressing: Addressing,
+  last_read: Text = "",
+}
+
+pub Details is Json { skip last_read }
 
 // The rules can't see a request, so they'd let another choice be saved as right.
 spec fn Details.are_saved(self, db: State, id: Str) -> Bool {
@@ -36,6 +46,8 @@ export mutation post(_: Manager, edit db: State, edit tx: Tx, typed: Details) ->
 // What a manager had in front of them when they began a revision. `round` is how many
 // clarifications it had.
 pub data Original { details: Details, round: Int }
+
+pub Original is Json
 
 // Posts the next edition in place of this one, and returns its id.
 export mutation revise(
@@ -70,7 +82,7 @@ export mutation revise(
   notice = access.notice_to_rewrite(db, manager, tx, id)
   seen.check_unchanged(
     Original { details: saved_details(db, manager, id), round: notice.round() },
-    message: "This notice has been edited or clarified since you began. Read it before you replace it.",
+    message: read_it_first,
   )
   revision = Revision {
     edition: notice.edition() + 1,

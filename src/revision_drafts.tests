@@ -100,6 +100,18 @@ test "if it can't be told when a draft began, its writer is asked to read the no
   })
 }
 
+test "a draft that's taken over from another tab still began when it did there" {
+  play(() => {
+    ((maya, id), admin) = (posted(), signed_in("admin"))
+    write_revision(maya.open_tab("/notices/{id}/revise"))
+    admin.send(clarifying(admin, id))
+    other = maya.open_tab("/notices/{id}/revise")
+    other.click("Continue here")
+    expect other.value("Title") == "Fridge log"
+    expect_refusal(other)
+  })
+}
+
 test "a revision whose reply is lost in a reload is known to have been posted" {
   play(() => {
     (maya, id) = posted()

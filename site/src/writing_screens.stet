@@ -2,9 +2,11 @@
 import calls
 import drafts
 import editing { Draft }
+import json
 import router
 import widgets/dialog
 import widgets/toasts
+import ../../share/refusals { read_it_first }
 import ../../src/posting { Details, Original }
 import ../../src/reading
 import ../../src/teams { Team }
@@ -133,10 +135,37 @@ view ReviseNotice(id: Text) at "/notices/{id}/revise" in Shell {
   live saved = await Server.posting.details(id)
   live notice = await Server.reading.open(id)
   live current = Original { details: @saved, round: @notice.version.round }
-  var draft = Draft<Details>.blank().preset((edit new) => prefill(edit new, @saved))
 
+  // A new draft begins on this and keeps it, so one that's picked up later brings its own.
   // `calls.deciding_on` would let a second press through, though this form doesn't show an edit.
-  var last_read = @current
+  var begins_on = @current
+  var draft = Draft<Details>.blank().preset((edit new) => {
+    prefill(edit new, @saved)
+    new.last_read.set(json.encode(@begins_on))
+  })
+
+  // This is none in a draft that an earlier release kept.
+  live last_read = json.try_decode<Original>(@draft.last_read.text())
+
+  // The drafts that Autosave offers to discard. It doesn't say when one is, so this sees it go.
+  live earlier_ids = drafts.all
+    .filter(it => it.has_form and it.status is not :editing)
+    .map(it => it.id)
+
+  task begin_afresh_after_discard {
+    loop {
+      before = @earlier_ids
+      await until @earlier_ids != before
+      if before.any(gone => not drafts.all.any(it => it.id == gone)) { @begins_on = @current }
+    }
+  }
+
+  // Until they've typed, the draft follows `begins_on`, so this alone leaves no draft behind.
+  fn mark_as_read() {
+    @begins_on = @current
+    await next_draw()
+    @draft.last_read.set(json.encode(@begins_on))
+  }
 
   // Their own revision replaces the notice too, a moment before this screen goes.
   var is_posted = false
@@ -148,8 +177,10 @@ view ReviseNotice(id: Text) at "/notices/{id}/revise" in Shell {
     edits={edit @draft}
     key={id}
     on.submit={
+      original = @last_read else fail calls.invalid(read_it_first)
+
       // allow(unchecked-edit): `last_read` doesn't follow a refresh.
-      next_id = await Server.posting.revise(id, calls.Seen.of(@last_read), form)
+      next_id = await Server.posting.revise(id, calls.Seen.of(original), form)
       @is_posted = true
       form.reset()
       toasts.show("The new edition is on the board.", kind: :success)
@@ -189,7 +220,7 @@ view ReviseNotice(id: Text) at "/notices/{id}/revise" in Shell {
           <strong>"This notice has been edited or clarified since you began."</strong>
           <div class="row">
             <a href="/notices/{id}" target="_blank">"Read it in a new tab"</a>
-            <button type="button" on.click={@last_read = @current}>"I've read it"</button>
+            <button type="button" on.click={await mark_as_read()}>"I've read it"</button>
           </div>
         </div>
       </div>
