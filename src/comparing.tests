@@ -8,7 +8,7 @@ import ./hot_holding { SavedBy, revising, two_hour_limit }
 import ./main { play }
 import ./people { id_of }
 import ./posting
-import ./saved/notice_rows { Body }
+import ./saved/notice_rows { Body, Title }
 import ./teams
 import ./upkeep
 import ./account
@@ -105,6 +105,50 @@ test "with nothing to show it says so, and it follows an edit" {
 }
 
 fn body(text: Str) -> Body { Body.of(text) else panic("that's within the limit") }
+
+const moved = "Lines have moved, or repeat differently. Read the whole text."
+
+// What Ann is shown once Maya has changed a notice's text. Here " / " stands for a line break.
+fn shown_for(earlier: Str, later: Str, title: Title = "Fridge checks") -> List<Text> {
+  (maya, ann) = (new_manager("maya"), account.joined("ann"))
+  var typed = fridge_notice()
+  typed.wording.body = body(earlier.replace(" / ", "\n"))
+  first = maya.send(Server.posting.post(typed))
+  second = rewrites(maya, first, title, body(later.replace(" / ", "\n")))
+  shown(opens_differences(ann, second))[1..]
+}
+
+test "when lines have only moved or repeat differently, it says so and lists nothing" {
+  (earlier, later) = each(
+    ("Turn off the gas. / Clean the hob.", "Clean the hob. / Turn off the gas."),
+    (
+      "Do: / Wear gloves / Don't: / Use bleach / Run",
+      "Do: / Wear gloves / Use bleach / Don't: / Run",
+    ),
+    ("A / B", "A / B / A"),
+    ("A / B / A", "A / B"),
+  )
+  play(() => { expect shown_for(earlier, later) == [moved] })
+}
+
+test "that lines have moved comes before all that's listed, and only if the shared ones have" {
+  lists: List<Text> = ["No longer says", "B", "Now says", "D"]
+  play(() => {
+    match each(0..4) {
+      0 => {
+        expect shown_for("A / B / C", "C / A / D") == [Text(moved)] + lists
+      }
+      1 => { expect shown_for("A / B / C", "D / A / C") == lists }
+      2 => {
+        expect shown_for("A / B", "B / A", title: "Log")
+          == [moved, "Earlier title", "Fridge checks"]
+      }
+      else => {
+        expect shown_for("A / B / C", "A /  / B   / C") == ["The title and the text are the same."]
+      }
+    }
+  })
+}
 
 test "a new title alone, or a line that's only dropped, is a difference" {
   play(() => {
