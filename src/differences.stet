@@ -2,8 +2,13 @@
 import unicode
 import ./saved/notice_rows { Title, Wording }
 
-// `earlier_title` is none if the titles are the same.
-pub data Differences { earlier_title: Title?, no_longer_says: List<Text>, now_says: List<Text> }
+// `earlier_title` is none if the titles are the same. The page calls two editions the same when it
+// gets `Differences {}`.
+pub data Differences {
+  earlier_title: Title? = none,
+  no_longer_says: List<Text> = [],
+  now_says: List<Text> = [],
+}
 
 pub spec fn Differences.are_between(self, earlier: Wording, later: Wording) -> Bool {
   lists_just_what_is_lacking(@no_longer_says, earlier.body, later.body)
@@ -13,6 +18,17 @@ pub spec fn Differences.are_between(self, earlier: Wording, later: Wording) -> B
     } else {
       @earlier_title == earlier.title
     }
+}
+
+// Nobody is told that nothing has changed when something has, or the other way round.
+pub spec fn Differences.are_empty_just_if_same(self, earlier: Wording, later: Wording) -> Bool {
+  (self == Differences {})
+    == (unicode.trim(earlier.title) == unicode.trim(later.title)
+      and said_in_order(earlier.body) == said_in_order(later.body))
+}
+
+spec fn said_in_order(text: Str) -> [Text] {
+  text.lines().map(typed => Text(unicode.trim(typed))).filter(line => line.size > 0)
 }
 
 spec fn lists_just_what_is_lacking(listed: [Text], text: Str, other: Str) -> Bool {
@@ -27,6 +43,7 @@ spec fn says(text: Str, line: Str) -> Bool {
 
 pub fn between(earlier: Wording, later: Wording) -> Differences {
   claim result.are_between(earlier, later)
+  claim result.are_empty_just_if_same(earlier, later)
 
   // Nobody is sent looking for a change in a text that has none.
   claim if earlier.body == later.body { result.no_longer_says.size + result.now_says.size == 0 }

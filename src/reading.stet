@@ -83,6 +83,7 @@ export query open(user: User, db: State, id: Text) -> ShownNotice {
         and (shown.differences is not none) == db.is_readable_by(earlier_id, user)
         and (if shown.differences is some(found) {
           found.are_between(earlier.wording, saved.wording)
+            and found.are_empty_just_if_same(earlier.wording, saved.wording)
         })
         and (saved.revision?.previous_id == earlier_id
           or (user.role < Role.manager.rank()

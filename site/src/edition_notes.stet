@@ -51,7 +51,7 @@ view SeeDifferences(comparison: Comparison) {
 }
 
 view DifferenceLists(found: Differences) {
-  if found.earlier_title is none and found.no_longer_says.is_empty() and found.now_says.is_empty() {
+  if found == Differences {} {
     <p>"The title and the text are the same."</p>
   }
   if found.earlier_title is some(title) {
