@@ -1,7 +1,7 @@
 # Notes
 
 ## Open questions
-- May staff be shown the differences from an edition that isn't for their team? That comes up when a revision adds a team, or someone changes team. See the differences would show them its wording, which a rule below forbids, so for now they're only told that it can't be compared. Even Now says is left out, since it shows which lines that edition had. No other edition is used in its place, since that could hide a change from the one that they acknowledged.
+None.
 
 ## Rules that always hold
 
@@ -33,8 +33,9 @@
 - An attempt or an acknowledgement counts only for the edition it was made on. Revising never changes or removes one, or the wording that it was made on.
 - A revision never replaces an edit or a clarification made since it began, unless its reviser has said that they've read it.
 - No edition of a revised notice can be deleted.
-- Staff open only the editions that are for their team, and get no link to any other, and none of its wording, even in a comparison. Acknowledging one edition reveals nothing that another holds back.
+- Staff open only the editions that are for their team, and get no link to any other, and none of its wording, even in a comparison. Nor are they told whether its lines moved. Acknowledging one edition reveals nothing that another holds back.
 - Every line that a comparison lists is in the one text and not in the other, and it leaves no such line out.
+- Two editions are called the same only if their titles and their lines, in order, are the same, apart from blank lines and spaces at either end.
 - Looking at the differences is never an attempt or an acknowledgement.
 - A person's record agrees with the roster of every notice on the board, and has each of their acknowledgements once. It shows nothing about picks or tries.
 - A spreadsheet shows any name or title in a record's download as text, in one cell, and never runs it as a formula.
@@ -47,9 +48,10 @@
 - A revision begins when its form first opens, even if its draft is picked up later. Discarding a draft begins afresh, and so does opening the form again with nothing typed.
 - A revision is refused if the old edition was revised, edited or clarified since it began. After an edit or a clarification, the reviser can say that they've read it, which is kept with the draft, and post what the form shows. They're also asked to read it if their draft doesn't say when it began, as an earlier release's doesn't. Archiving, a reminder, an answer or an edit that has been undone doesn't stop it.
 - An edition's screen tells you the last earlier edition that you acknowledged, and when, even if that one is no longer for your team. A replaced one links to the latest only if you may open that.
-- Every edition after the first has See the differences, even if it's archived or replaced. It begins closed. It compares the edition with the last earlier one that you acknowledged, or with the one just before if there's none. A manager always gets the one just before, even if they acknowledged one as staff.
+- Every edition after the first has See the differences, even if it's archived or replaced. It begins closed. It compares the edition with the last earlier one that you acknowledged, or with the one just before if there's none. A manager always gets the one just before, even if they acknowledged one as staff. If that edition isn't for your team, you're only told that it can't be compared, and no other is used in its place.
 - A comparison gives the earlier title if that differs, and then the lines that the text no longer says and now says, each once and in its text's order. Questions, choices and clarifications aren't compared.
-- A line ends at a typed line break. Blank lines don't count, and nor do spaces at either end of a line or of a title, including tabs and no-break spaces. Any other difference does, even capitals. Moving or repeating a line doesn't.
+- Take the lines that both texts have, in each text's order and with their repeats. If those two sequences differ, a comparison says that lines have moved or repeat differently, before anything that it lists. It says "the same" just when they're equal and there's nothing to list.
+- A line ends at a typed line break. Blank lines don't count, and nor do spaces at either end of a line or of a title, including tabs and no-break spaces. Any other difference does, even capitals.
 - On a replaced edition, your answer is said to have been right for that edition. On any other, even an archived one, it's "That's right."
 - Managers can still reply to, show and remove what was asked on a replaced edition. What's waiting there counts toward the latest edition's "to reply to", while that's on the board.
 - Managers see the history on every notice, even one that has only its first edition.

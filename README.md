@@ -4,7 +4,7 @@ A staff notice board where acknowledging a notice means answering one question a
 
 Managers post to everyone or to some teams. They see who is outstanding and which wrong choice drew the most first attempts, and they clarify, reply and send reminders. Only they see that a notice is marked unclear. Staff answer, try again if they must, and ask underneath.
 
-When a notice has to change, its writer revises it, and everyone acknowledges the new edition. See the differences shows them which lines changed. Each person has a record of the editions that they've acknowledged, which managers can download. NOTES.md has the rules.
+When a notice has to change, its writer revises it, and everyone acknowledges the new edition. See the differences shows them which lines changed, and says if any have moved. Each person has a record of the editions that they've acknowledged, which managers can download. NOTES.md has the rules.
 
 ## Starting it
 
@@ -49,7 +49,8 @@ It's also proved that every edition but the latest is replaced and archived, so 
 - A revision puts what was sent on the board under the reviser's name, with no clarifications, and touches no answer, count or comment. That a valid one is accepted, and that it starts with no answers or comments, is only tested.
 - Staff can open just the notices that are for them, and their board and archive list all of those and no others. Managers can open every notice, and their archive lists every archived one. That a manager's board leaves none out, and has the right totals, is only tested.
 - A replaced edition only links to one that its reader may open. That this is the latest is only tested.
-- Every edition after the first comes with a comparison. Each line that it lists is in the one text and not in the other, and it has every such line, once. It gives the earlier title just when that differs. Blank lines, and spaces at either end of a line or a title, don't count. The order of the lines is only tested.
+- Every edition after the first comes with a comparison. Each line that it lists is in the one text and not in the other, and it has every such line, once. It gives the earlier title just when that differs. Blank lines, and spaces at either end of a line or a title, don't count. The order of the lines that it lists is only tested.
+- A comparison says that lines have moved just when those that both texts have come in another order, or repeat differently. It's empty just when the titles and the lines, in order, are the same. That the page then says "the same", and only then, is only tested.
 - A comparison gives the other edition's number, and shows the differences just when its reader may open that edition. A manager's is with the edition just before. A member of staff's is with that one, or with one that they acknowledged. That it's the last earlier edition of this notice that they acknowledged is only tested.
 - A notice's screen is sent all of its clarifications.
 - A notice's screen, the board and the archive are told that you've acknowledged just when you have.
@@ -69,7 +70,7 @@ Nothing proves that data from another release kept these rules. Instead, the ser
 ## What's only tested
 - That visitors are refused, and that staff are refused by the exports for managers.
 - That the whole server keeps its secrets, through every route that it has. Tests change the right choice, a colleague's pick, whether they've made one, or their comment, and compare what staff are sent. For the right choice, they also send every pick after a rewording, a clarification, an archiving, a change of teams and a revision.
-- That staff are sent none of the wording of an edition that isn't for their team, and are told the last earlier one that they acknowledged.
+- That staff are sent none of the wording of an edition that isn't for their team, nor the order of its lines, and are told the last earlier one that they acknowledged.
 - That opening See the differences is no attempt or acknowledgement. They come with the notice, from a query, which can't save anything.
 - That the marks, results, rosters, totals, histories, records and comparisons that the server sends match a plain model, through generated picks, revisions, changes of team and role, and crashes.
 - That a revision's form warns and refuses just when a plain model does, through generated edits, clarifications, answers, reloads, new tabs and discarded drafts, and then posts what it showed.
@@ -86,7 +87,7 @@ The limits on texts, and that a question has two to six choices, are checked as 
 ## Finding your way
 - src/saved/ has the rows, src/state.stet the tables and the list of rules, and src/rules.stet what each rule means. src/privacy.stet has proofs and nothing that runs.
 - src/access.stet says who may see and do what. The rest of src/ exports what the screens in site/src/ call.
-- The page uses Stet's look, data table, dialogs, menus, tabs, toasts, avatars and icons. It leaves out combobox's MultiSelect, since a few teams are easier to see and tick as checkboxes. It has no tooltips or shortcuts, since staff will mostly be on phones. A notice's history is a list and not a data table, since each entry has a paragraph and sits in a narrow column. See the differences leaves out extra/diff_view, which needs both whole texts and shows a moved line as a change.
+- The page uses Stet's look, data table, dialogs, menus, tabs, toasts, avatars and icons. It leaves out combobox's MultiSelect, since a few teams are easier to see and tick as checkboxes. It has no tooltips or shortcuts, since staff will mostly be on phones. A notice's history is a list and not a data table, since each entry has a paragraph and sits in a narrow column. See the differences leaves out extra/diff_view, which needs both whole texts and lists a moved line as a change.
 
 ## Putting it online
 Stet's pages are experimental, and `stet doc KNOWN.pages` lists their known bugs.

@@ -2,12 +2,14 @@
 import calls { Edit }
 import test_tabs { BrowserTab, css }
 import server/scenarios { TestClient, becomes_true }
+import server/two_worlds
 import ./closing_up { play_closing_up, rewrites, two_editions }
 import ./fixtures { every_four_hours, fridge_notice, new_manager, picks }
 import ./hot_holding { SavedBy, revising, two_hour_limit }
 import ./main { play }
 import ./people { id_of }
 import ./posting
+import ./reading
 import ./saved/notice_rows { Body, Title }
 import ./teams
 import ./upkeep
@@ -16,6 +18,7 @@ import ./account
 with scenarios, test_tabs
 
 const see = "See the differences"
+const moved = "Lines have moved, or repeat differently. Read the whole text."
 
 fn opens_differences(person: TestClient, id: Str) -> BrowserTab {
   tab = person.open_tab("/notices/{id}")
@@ -26,11 +29,11 @@ fn opens_differences(person: TestClient, id: Str) -> BrowserTab {
 // All that shows under See the differences, from top to bottom.
 fn shown(tab: BrowserTab) -> List<Text> { tab.texts(css(".differences :is(p, h2, li)")) }
 
-const from_1_to_2: List<Text> = ["Compared with edition 1"]
+const from_1_to_2: List<Text> = ["Compared with edition 1", moved]
   + ["No longer says", "Empty the fryer."]
   + ["Now says", "Drain and cover the fryer."]
 
-const from_1_to_3: List<Text> = ["Compared with edition 1", "Earlier title", "Closing up"]
+const from_1_to_3: List<Text> = ["Compared with edition 1", moved, "Earlier title", "Closing up"]
   + ["Now says", "Log the fridge temperature."]
 
 const from_2_to_3: List<Text> = ["Compared with edition 2", "Earlier title", "Closing up"]
@@ -81,7 +84,7 @@ test "the differences are the same after answering, and on a replaced or an arch
   })
 }
 
-test "with nothing to show it says so, and it follows an edit" {
+test "a repeated line is pointed out, and the differences follow an edit" {
   play_closing_up(:this_release, kitchen => {
     maya = kitchen.maya
     expect picks(kitchen.ann, kitchen.ids[2], every_four_hours)
@@ -90,9 +93,7 @@ test "with nothing to show it says so, and it follows an edit" {
     typed.wording.body = "Lock the back door.\n\nWipe the counters.  \nEmpty the fryer.\nLog the fridge temperature.\nLock the back door."
     fourth = maya.send(revising(maya, kitchen.ids[2], typed))
     tabs = [maya, kitchen.ann].map(person => opens_differences(person, fourth))
-    for tab in tabs {
-      expect shown(tab) == ["Compared with edition 3", "The title and the text are the same."]
-    }
+    for tab in tabs { expect shown(tab) == ["Compared with edition 3", moved] }
 
     var edited = copy typed
     edited.wording.body = body(typed.wording.body.replace("back", "BACK"))
@@ -105,8 +106,6 @@ test "with nothing to show it says so, and it follows an edit" {
 }
 
 fn body(text: Str) -> Body { Body.of(text) else panic("that's within the limit") }
-
-const moved = "Lines have moved, or repeat differently. Read the whole text."
 
 // What Ann is shown once Maya has changed a notice's text. Here " / " stands for a line break.
 fn shown_for(earlier: Str, later: Str, title: Title = "Fridge checks") -> List<Text> {
@@ -215,5 +214,28 @@ test "staff get no comparison with an edition that isn't for their team" {
     fifth = rewrites(maya, fourth, "Going home", "Turn off the lights.\nSet the alarm.")
     expect shown(opens_differences(di, fifth))
       == ["Compared with edition 4", "Now says", "Set the alarm."]
+  })
+}
+
+test "staff who may not open the earlier edition aren't told whether its lines moved" {
+  set_time_limit(5m)
+  two_worlds.run(play, worlds => {
+    (maya, di) = (new_manager("maya"), account.joined("di"))
+    var posted = fixtures.for_teams("Closing up", [maya.send(Server.teams.add("Kitchen"))])
+    posted.wording.body = "A\nB"
+    first = maya.send(Server.posting.post(posted))
+    var swapped = copy posted
+    swapped.wording.body = "B\nA"
+    _ = worlds.secretly_either(
+      owner: maya,
+      outsiders: [di],
+      () => maya.post_call(Server.posting.update(first, Edit.of(posted, posted))),
+      () => maya.post_call(Server.posting.update(first, Edit.of(posted, swapped))),
+    )
+
+    var typed = copy posted
+    (typed.wording.what_changed, typed.addressing.team_ids) = ("It's for everyone now.", [])
+    second = maya.send(revising(maya, first, typed))
+    expect di.send(Server.reading.open(second)).comparison?.edition == 1
   })
 }

@@ -5,7 +5,7 @@ fn saying(title: Title, body: Body) -> Wording {
   Wording { ..fridge_notice().wording, title, body }
 }
 
-const same = Differences { earlier_title: none, no_longer_says: [], now_says: [] }
+const same = Differences {}
 
 test "each list has the lines that the other text lacks, once and in its own text's order" {
   found = between(saying("Old", "z\nkept\nb\nz\na"), saying("New", "y\nc\ny\nkept\nd"))
@@ -13,10 +13,15 @@ test "each list has the lines that the other text lacks, once and in its own tex
   expect found.no_longer_says == ["z", "b", "a"] and found.now_says == ["y", "c", "d"]
 }
 
-test "a line that's moved, repeated or padded is no difference, and nor is a blank one" {
+test "a line that's moved or repeated is a difference, but isn't listed" {
+  body: Body = each("Lock up.\nWipe down.", "Wipe down.\nLock up.\nWipe down.")
+  (plain, other) = (saying("Closing", "Wipe down.\nLock up."), saying("Closing", body))
+  moved = Differences { have_lines_moved: true }
+  expect between(plain, other) == moved and between(other, plain) == moved
+}
+
+test "a line that's padded is no difference, and nor is a blank one" {
   body: Body = each(
-    "Lock up.\nWipe down.",
-    "Wipe down.\nLock up.\nWipe down.",
     "\nWipe down.\n\n \t\nLock up.\n",
     "  Wipe down.  \n\tLock up.\u{a0}",
     "Wipe down.\r\nLock up.\r\n",
@@ -74,4 +79,18 @@ test "the lines agree with a plain model" (one: List<TypedLine>, other: List<Typ
   }
 
   expect lines_only_in(typed(one), typed(other)) == expected
+}
+
+test "whether lines have moved agrees with a plain model" (
+  one: List<TypedLine>,
+  other: List<TypedLine>,
+) {
+  (earlier, later) = (Body.of(typed(one)) else return, Body.of(typed(other)) else return)
+  in_both = Said.all.filter(said => {
+    said is not :nothing and one.any(it => it.said == said) and other.any(it => it.said == said)
+  })
+
+  sequences = [one, other].map(lines => lines.map(it => it.said).filter(said => in_both.has(said)))
+  expect between(saying("Closing", earlier), saying("Closing", later)).have_lines_moved
+    == (sequences[0] != sequences[1])
 }

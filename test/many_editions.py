@@ -1,7 +1,8 @@
 #!/usr/bin/env python3
 # Has the built server take one notice through 1,000 editions, with every text at its limit. Ann
 # acknowledges each and asks about it. It then reads back all that lists them, and prints the times.
-# Last, it compares two more editions that have as many different lines as will fit.
+# Last, it compares two more editions that have as many different lines as will fit, and one
+# that has them in reverse.
 import contextlib
 import csv
 import http.client
@@ -103,9 +104,17 @@ with serving("maya@example.com"):
         ids.append(maya.call("posting/revise", id=ids[-1], seen=original, typed=typed))
 
     for person, edition, dropped in [(ann, editions - 1, ["é" * 5_000]), (maya, editions + 1, lines[:2_500])]:
-        found = {"no_longer_says": dropped, "now_says": lines[2_500:]}
+        found = {"have_lines_moved": False, "no_longer_says": dropped, "now_says": lines[2_500:]}
         assert person.call("reading/open", id=ids[-1])["comparison"] == {"edition": edition, "differences": found}
         last_times[f"comparing with edition {edition}"] = last_times.pop("reading/open")
+
+    original = {"details": typed, "round": 0}
+    typed = notice("é" * 300)
+    typed["wording"]["body"] = "\n".join(reversed(lines[2_500:]))
+    ids.append(maya.call("posting/revise", id=ids[-1], seen=original, typed=typed))
+    found = {"have_lines_moved": True, "no_longer_says": [], "now_says": []}
+    assert maya.call("reading/open", id=ids[-1])["comparison"]["differences"] == found
+    last_times["comparing moved lines"] = last_times.pop("reading/open")
 
 for label, seconds in last_times.items():
     print(f"{label}: {seconds * 1000:.0f} ms")

@@ -54,6 +54,9 @@ view DifferenceLists(found: Differences) {
   if found == Differences {} {
     <p>"The title and the text are the same."</p>
   }
+  if found.have_lines_moved {
+    <p><strong>"Lines have moved, or repeat differently. Read the whole text."</strong></p>
+  }
   if found.earlier_title is some(title) {
     <div><h2>"Earlier title"</h2><p class="written">{title}</p></div>
   }
