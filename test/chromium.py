@@ -99,6 +99,9 @@ class Tab:
     def wait_for(self, selector):
         self.wait_until("selector => document.querySelector(selector)?.checkVisibility()", selector)
 
+    def wait_for_text(self, text):
+        self.wait_until("text => document.body.innerText.includes(text)", text)
+
     def call(self, name, /, **arguments):
         post = """async (name, body) => {
           const headers = { "content-type": "application/json", "idempotency-key": crypto.randomUUID() }
@@ -112,20 +115,22 @@ class Tab:
     def visit(self, path):
         self.run("() => { window.isOld = true }")
         self.send("Page.navigate", url=origin + path)
-        self.wait_until("() => !window.isOld && document.readyState == 'complete' && !!document.querySelector('h1')")
+        self.wait_until("() => !window.isOld && !!document.querySelector('body:not([aria-busy]) h1')")
 
     def resize(self, width):
         self.send("Emulation.setDeviceMetricsOverride", width=width, height=800, deviceScaleFactor=1, mobile=False)
 
     def click(self, label):
         """Presses the first control whose label begins with this, once there is one."""
-        press = """label => {
+        find = """label => {
           const control = [...document.querySelectorAll("a, button, summary, [role=menuitem], [role=tab]")]
             .find(it => it.checkVisibility() && (it.ariaLabel ?? it.innerText).trim().startsWith(label))
-          control?.click()
-          return !!control
+          control?.focus()
+          return control == document.activeElement
         }"""
-        self.wait_until(press, label)
+        self.wait_until(find, label)
+        self.send("Input.dispatchKeyEvent", type="keyDown", key="Enter", text="\r", windowsVirtualKeyCode=13)
+        self.send("Input.dispatchKeyEvent", type="keyUp", key="Enter", windowsVirtualKeyCode=13)
 
     def type(self, selector, text):
         self.wait_for(selector)
