@@ -6,13 +6,15 @@ Managers post to everyone or to some teams. They see who is outstanding and whic
 
 When a notice has to change, its writer revises it, and everyone acknowledges the new edition. See the differences shows them which lines changed, and says if any have moved. Each person has a record of the editions that they've acknowledged, which managers can download. NOTES.md has the rules.
 
+People can write in Hebrew or Arabic, though the page's own words are English. The first letter of each line decides which way it runs, so begin a Hebrew line with a Hebrew word. A line with no letter runs left to right.
+
 ## Starting it
 
     ADMIN_EMAIL=you@example.com ADMIN_PASSWORD=a-long-password stet run --watch
 
 That needs Node 22.15 or later. Open http://127.0.0.1:8081, sign in, and invite your staff under People. With no mail settings, `stet run` prints each invitation's link. Any admin can demote or disable another.
 
-The checks are `stet prove --thorough` and `stet test --thorough --scripts`. The tests that measure a phone's screen need Chromium.
+The checks are `stet prove --thorough` and `stet test --thorough --scripts`. The tests that measure what's drawn need Chromium.
 
 ## What's proved
 The proofs are about the server, where each edition is a notice of its own, and what someone asks underneath one is a comment. They assume that Stet's store and sign-in work as they say, and they say nothing of a call that panics, or of how long one takes. They know people by their accounts, so it's only tested that the right name is shown beside a notice, a comment or an acknowledgement.
@@ -80,6 +82,7 @@ Nothing proves that data from another release kept these rules. Instead, the ser
 - That earlier releases' data opens with its marks and unread news, shows each team once, and can be revised and compared. src/upgrade.tests, src/hot_holding.tests and src/closing_up.tests each use a small data folder that one saved.
 - Reminders, who gets them and what they say, due dates, removing a team, and accounts, including that an invitation can't rename a manager.
 - That a manager's drafts are erased from the device when they sign out.
+- That each typed line runs the way of its first letter. test/directions.py measures that in Chromium on each screen and dialog, though for a field it only checks the style. No other browser or mail program has been tried.
 - All that the page shows, including that it sends the choice that you pressed, and what happens with screens that are out of date, people who act at once, lost replies and crashes.
 
 The limits on texts, and that a question has two to six choices, are checked as each request is read.

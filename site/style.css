@@ -21,7 +21,6 @@ main form, .alert, .alert p { max-width: none }
 :is(.paper, .card) form > footer { margin-top: 0; padding-top: 0; border: 0 }
 .alert.warning { border: 1px solid color-mix(in srgb, var(--amber) 45%, transparent) }
 .byline { color: var(--muted-foreground); font-size: 0.85rem }
-.written { white-space: pre-wrap; overflow-wrap: anywhere }
 .reading { --gap: 1.5rem; width: 100%; max-width: 44rem; margin-inline: auto }
 .person { display: inline-flex; align-items: center; gap: 0.6rem; vertical-align: middle }
 .person .avatar { width: 1.75rem; height: 1.75rem; font-size: 0.7rem }
@@ -40,6 +39,12 @@ main form, .alert, .alert p { max-width: none }
   box-shadow: 0 0 0 2px var(--card);
   forced-color-adjust: none;
 }
+
+/* What anyone typed. Each line runs the way of its own first letter, as it does in a <bdi>. */
+.typed, textarea, .draft dd { unicode-bidi: plaintext }
+.written, dialog.confirm > p { white-space: pre-wrap }
+.written { overflow-wrap: anywhere }
+.written > .typed { display: block }
 
 .eyebrow {
   display: flex;

@@ -6,6 +6,7 @@ import smtp
 import server/backend { After, Tx }
 import server/jobs
 import server/mail
+import ../share/direction { isolated }
 import ./access
 import ./account_mail
 import ./mail_settings
@@ -74,7 +75,7 @@ fn deliver_one(reminder: Reminder) {
     sender: smtp.Mailbox { name: "", address: mailer.sender },
     to: [smtp.Mailbox { name: "", address }],
     subject: "There's a notice for you to acknowledge",
-    text: "{notice.wording.title}\n\nPlease read it, and answer its one question:\n{link}\n",
+    text: "{isolated(notice.wording.title)}\n\nPlease read it, and answer its one question:\n{link}\n",
   }
 
   with mail.Transport = mailer.relay { jobs.require_sent(mail.try_send("", message)) }

@@ -104,3 +104,16 @@ test "once mail is back, each person who is still outstanding gets one reminder"
     expect since.outgoing_calls("MAIL ann@example.com").size == if is_outstanding { 1 } else { 0 }
   })
 }
+
+test "a Hebrew title keeps its own direction in a reminder" {
+  play(() => {
+    (maya, _) = (fixtures.new_manager("maya"), joined("ann"))
+    id = maya.send(Server.posting.post(fixtures.fridge_notice(title: "קודם Excel הדלת")))
+    since = checkpoint()
+    expect maya.send(Server.reminders.send(id)) == 1
+    wait(20s)
+    expect last_as_reply(since.outgoing_calls("MAIL ann@example.com")).body
+      .lines()
+      .has("\u{2068}קודם Excel הדלת\u{2069}")
+  })
+}

@@ -2,6 +2,7 @@
 import calls { Edit }
 import unicode
 import server/backend { Tx }
+import ../share/direction { isolated }
 import ./roles { Manager }
 import ./saved/notice_rows { Notice }
 import ./state { State, TeamName }
@@ -61,7 +62,7 @@ pub fn name_of(db: State, id: Str) -> TeamName {
 // Whom a notice is for, in words.
 pub fn audience(db: State, notice: Notice) -> Text {
   names = notice.teams().filter_map(id => db.teams.get(id))
-  if names.is_empty() { "Everyone" } else { names.sorted().join(", ") }
+  if names.is_empty() { "Everyone" } else { names.sorted().map(name => isolated(name)).join(", ") }
 }
 
 fn check_name_is_free(db: State, id: Str, name: Str) {

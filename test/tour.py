@@ -61,13 +61,14 @@ def tour(line, lines, address):
         yield stop("record", maya, ".row-link", f"/people/{ann_id}")
         yield stop("account", maya, "input", "/account")
         yield stop("people", maya, ".person", "/people")
-        maya.type("[name=name]", line(40, 3))
-        yield stop("renaming a team", maya, ".teams li input", presses=[f"Rename {line(40, 1)}"])
         invited = f"Manage {line(100, 3)}"
         yield stop("renaming a person", maya, "dialog", "/people", [invited, "Rename"])
         yield stop("changing a role", maya, "dialog", "/people", [invited, "Make manager"])
         yield stop("inviting again", maya, ".toast", "/people", [invited, "Invite again"])
         yield stop("inviting", maya, "dialog", "/people", ["Invite someone"])
+        maya.visit("/people")
+        maya.type("[name=name]", line(40, 3))
+        yield stop("renaming a team", maya, ".teams li input", presses=[f"Rename {line(40, 1)}"])
         yield stop("copying", maya, "textarea", f"/notices/{id}/copy")
 
         # These three have what Stet draws of unsaved text.

@@ -3,6 +3,7 @@ import editing { Draft }
 import widgets/toasts
 import ../../src/account
 import ./layout { Field, Shell }
+import ./quotes { Quotes }
 
 view AccountScreen() at "/account" in Shell {
   live me = await Server.account.me()
@@ -28,6 +29,7 @@ view NameForm(name: account.UserName) {
     }
   >
     <Field label="The name on your notices" value={edit @draft} required autocomplete="name"/>
+    <Quotes/>
     <button>"Save name"</button>
   </form>
 }

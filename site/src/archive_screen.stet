@@ -23,7 +23,7 @@ view ArchiveScreen() at "/archive" in Shell {
     <hgroup><h1>"Archive"</h1><p>"Notices that have been taken off the board."</p></hgroup>
   </header>
   <div class="card stack">
-    <data_table.Search table={@table}/>
+    <data_table.Search table={@table} dir="auto"/>
     <data_table.Table
       table={@table}
       label="Archived notices"
@@ -32,10 +32,11 @@ view ArchiveScreen() at "/archive" in Shell {
       view cell(card, field) {
         match field {
           "title" => <span class="row" style.flex-wrap="wrap">
-            <a class="row-link" href="/notices/{card.id}">{card.title}</a>
+            <a class="row-link typed" href="/notices/{card.id}">{card.title}</a>
             <EditionBadges edition={card.edition} is_replaced={card.is_replaced}/>
             <NewsBadge unread={card.unread}/>
           </span>
+          "writer" => <bdi>{card.writer}</bdi>
           "posted_at" => "{locale.moment_date(card.posted_at)}"
           "acknowledged_at" => "{card.acknowledged_at.map(at => locale.moment_date(at)) else "No"}"
           else => "{@table.cell_text(card, field)}"

@@ -4,10 +4,12 @@ import calls
 import editing { Draft }
 import icons { Icon }
 import widgets/dialog
+import ../../share/direction { isolated }
 import ../../src/discussion { Discussion, Thread }
 import ../../src/reading { ShownNotice, SignedText }
 import ../../src/sharing
-import ./parts { Byline }
+import ./parts { Byline, Written }
+import ./quotes { Quotes }
 
 pub view DiscussionPanel(notice: ShownNotice, talk: Discussion, is_manager: Bool) {
   if notice.is_archived and talk.threads.is_empty() { return }
@@ -81,7 +83,7 @@ view Said(said: SignedText) {
     <Avatar name={said.writer}/>
     <div>
       <Byline name={said.writer} at={said.at}/>
-      <p class="written">{said.text}</p>
+      <Written text={said.text}/>
     </div>
   </div>
 }
@@ -106,6 +108,7 @@ view ReplyForm(notice_id: Text, thread: Thread, on.close) {
         "This is shown to all, so staff will read your reply before they answer."
       </p>
     }
+    <Quotes/>
     <footer>
       <button class="primary">"Send reply"</button>
       <button type="button" on.click={on.close()}>"Cancel"</button>
@@ -122,7 +125,7 @@ view RemoveButton(notice_id: Text, thread: Thread) {
     on.click={
       if await dialog.confirm(
         "Remove this question?",
-        detail: thread.asked.text,
+        detail: isolated(thread.asked.text),
         accept: "Remove it",
         is_destructive: true,
       ) {

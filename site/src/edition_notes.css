@@ -9,7 +9,7 @@
 }
 
 .what-changed p { max-width: none; margin: 0 }
-.written { font-size: 1.08rem }
+.reason { font-size: 1.08rem }
 
 .differences { padding: 0; border: 0 }
 summary { max-width: 22rem; padding-block: 0.6rem; font-weight: 600 }

@@ -3,6 +3,7 @@ import icons { Icon }
 import locale
 import ../../src/differences { Differences }
 import ../../src/reading { Comparison, ShownNotice }
+import ./parts { Written }
 
 pub view EditionNotes(notice: ShownNotice) {
   if notice.is_replaced {
@@ -23,7 +24,7 @@ pub view EditionNotes(notice: ShownNotice) {
   if notice.version.wording.what_changed is some(text) {
     <aside class="what-changed">
       <strong class="eyebrow">"What changed"</strong>
-      <p class="written">{text}</p>
+      <Written class="reason" text={text}/>
       if notice.acknowledged_earlier is some(earlier) {
         <p class="byline">
           "You acknowledged edition {earlier.edition} on {locale.date_time(earlier.at)}."
@@ -58,7 +59,7 @@ view DifferenceLists(found: Differences) {
     <p><strong>"Lines have moved, or repeat differently. Read the whole text."</strong></p>
   }
   if found.earlier_title is some(title) {
-    <div><h2>"Earlier title"</h2><p class="written">{title}</p></div>
+    <div><h2>"Earlier title"</h2><p class="written typed">{title}</p></div>
   }
   <LineList class="no-longer-says" heading="No longer says" lines={found.no_longer_says}/>
   <LineList class="now-says" heading="Now says" lines={found.now_says}/>
@@ -69,7 +70,7 @@ view LineList(heading: Str, lines: List<Text>, ...div) {
   <div ...>
     <h2>{heading}</h2>
     <ul aria-label={heading}>
-      for line in lines { <li class="written">{line}</li> }
+      for line in lines { <li class="written typed">{line}</li> }
     </ul>
   </div>
 }

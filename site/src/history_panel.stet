@@ -2,6 +2,7 @@
 import icons { Icon }
 import locale
 import ../../src/history { Edition }
+import ./parts { Written }
 
 pub view HistoryPanel(shown_id: Text, editions: List<Edition>) {
   <section class="card stack history">
@@ -21,8 +22,10 @@ view Entry(edition: Edition, is_shown: Bool) {
     } else {
       <a href="/notices/{edition.id}">"Edition {edition.number}"</a>
     }
-    <span class="byline">"{edition.writer} · {locale.moment_date(edition.posted_at)}"</span>
-    if edition.what_changed is some(text) { <p class="written">{text}</p> }
+    <span class="byline">
+      <bdi>{edition.writer}</bdi>" · {locale.moment_date(edition.posted_at)}"
+    </span>
+    if edition.what_changed is some(text) { <Written class="reason" text={text}/> }
     <p class="outcome">
       "{edition.acknowledged} acknowledged · "
       if edition.first_attempts == 0 {

@@ -42,5 +42,5 @@ pub view InviteDialog(all_teams: List<Team>, is_admin: Bool, on.close) {
 
 pub view TeamOptions(all_teams: List<Team>) {
   <option value="">"No team"</option>
-  for team in all_teams { <option value={team.id}>{team.name}</option> }
+  for team in all_teams { <option value={team.id} dir="auto">{team.name}</option> }
 }

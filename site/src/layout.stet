@@ -8,6 +8,7 @@ import widgets/menus
 import widgets/toasts
 import ../../src/account { Me }
 import ../../src/board
+import ./quotes { Quotes }
 import ./sign_in { SignInAgain }
 
 // Goes around every screen.
@@ -61,6 +62,7 @@ pub view Shell(children: view()) in Layout {
     <main class="flow">
       children()
       <drafts.UnsavedDrafts/>
+      <Quotes status={true}/>
     </main>
   </div>
 }
@@ -70,7 +72,7 @@ view AccountMenu(me: Me) {
     <menus.Menu class="ghost" aria-label="Your account">
       view label() {
         <Avatar name={me.name}/>
-        <span class="wide-only">{me.name}</span>
+        <span class="wide-only typed">{me.name}</span>
       }
       <menus.MenuLink href="/account">"Account"</menus.MenuLink>
       <menus.MenuItem on.click={Server.sign_out("/")}>"Sign out"</menus.MenuItem>
@@ -94,4 +96,4 @@ view Brand() {
 
 // An input and its label. If what's typed is refused, Stet puts the reason after the label, inside
 // the div.
-pub view Field(label: Str, ...input) {<div><label>{label} <input .../></label></div>}
+pub view Field(label: Str, ...input) {<div><label>{label} <input dir="auto" .../></label></div>}

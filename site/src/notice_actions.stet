@@ -5,6 +5,7 @@ import router
 import widgets/dialog
 import widgets/menus
 import widgets/toasts
+import ../../share/direction { isolated }
 import ../../src/posting
 import ../../src/reading { ShownNotice }
 import ../../src/upkeep
@@ -13,7 +14,7 @@ pub view ActionsMenu(notice: ShownNotice) {
   live decision = calls.deciding_on(notice.version.wording)
 
   fn delete() {
-    question = "Delete “{notice.version.wording.title}”?"
+    question = "Delete “{isolated(notice.version.wording.title)}”?"
     if await dialog.confirm(
       question,
       detail: "Anything that was asked about it goes too.",

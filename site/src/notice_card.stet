@@ -1,16 +1,17 @@
 // A notice as it's pinned on the board.
 import icons { Icon }
 import locale
+import ../../share/direction { has_right_to_left }
 import ../../src/board { Card, Progress }
-import ./parts { Byline, DueBadge, EditionBadges, NewsBadge, UnclearBadge }
+import ./parts { Byline, DueBadge, EditionBadges, NewsBadge, UnclearBadge, Written }
 
 // A card that `is_done` takes less room, and leaves out its due date.
 pub view NoticeCard(card: Card, is_done: Bool, waiting: Int = 0, children: view()) {
   <li class="paper">
     <span class="eyebrow">{card.audience}</span>
-    <h3><a href="/notices/{card.id}">{card.title}</a></h3>
+    <h3 class="typed"><a href="/notices/{card.id}">{card.title}</a></h3>
     <Byline name={card.writer} at={card.posted_at}/>
-    if not is_done { <p class="excerpt muted">{card.excerpt}</p> }
+    if not is_done { <Excerpt text={card.excerpt}/> }
     <div class="row badges">
       <EditionBadges edition={card.edition} is_replaced={card.is_replaced}/>
       if card.acknowledged_at is some(at) {
@@ -29,6 +30,18 @@ pub view NoticeCard(card: Card, is_done: Bool, waiting: Int = 0, children: view(
     </div>
     children()
   </li>
+}
+
+// Its lines are run together to save room, unless they may run in different directions.
+view Excerpt(text: Str) {
+  if has_right_to_left(text) {
+    <Written
+      class="excerpt muted"
+      text={text.lines().filter(line => not line.is_blank()).join("\n")}
+    />
+  } else {
+    <p class="excerpt muted">{text}</p>
+  }
 }
 
 pub view ProgressBar(progress: Progress) {

@@ -60,6 +60,7 @@ view ChoiceFields(edit details: Draft<Details>) {
           <input
             aria-label="Choice {i + 1}"
             placeholder="Choice {i + 1}"
+            dir="auto"
             value={edit @details.wording.choices[i].text}
             required
           />
@@ -116,7 +117,8 @@ view AddressingFields(edit addressing: Draft<Addressing>, all_teams: List<Team>)
     <div class="row teams">
       for team in all_teams + @removed_teams {
         <label>
-          <input type="checkbox" value={team.id} checked={edit @addressing.team_ids}/>{team.name}
+          <input type="checkbox" value={team.id} checked={edit @addressing.team_ids}/>
+          <span class="typed">{team.name}</span>
         </label>
       }
     </div>

@@ -13,7 +13,7 @@ import ./edition_notes { EditionNotes }
 import ./history_panel { HistoryPanel, WaitingElsewhere }
 import ./layout { Shell }
 import ./notice_actions { ActionsMenu, Clarify }
-import ./parts { Byline, DueBadge, EditionBadges, UnclearBadge }
+import ./parts { Byline, DueBadge, EditionBadges, UnclearBadge, Written }
 import ./question { Question }
 import ./results_panel { ResultsPanel, verdict }
 import ./roster_panel { RosterPanel }
@@ -107,9 +107,9 @@ view Paper(notice: ShownNotice, is_done: Bool, corner: view(), children: view())
       }
       corner()
     </div>
-    <h1>{notice.version.wording.title}</h1>
+    <h1 class="typed">{notice.version.wording.title}</h1>
     <Byline name={notice.writer} at={notice.posted_at}/>
-    <p class="notice-text written">{notice.version.wording.body}</p>
+    <Written class="notice-text" text={notice.version.wording.body}/>
     for i, added in notice.clarifications key i { <ClarificationNote added={added}/> }
     children()
   </article>
@@ -118,7 +118,7 @@ view Paper(notice: ShownNotice, is_done: Bool, corner: view(), children: view())
 pub view ClarificationNote(added: SignedText) {
   <aside class="clarification">
     <strong class="eyebrow"><Icon name={icons.lightbulb}/>"Clarification"</strong>
-    <p class="written">{added.text}</p>
+    <Written text={added.text}/>
     <Byline name={added.writer} at={added.at}/>
   </aside>
 }

@@ -27,8 +27,16 @@ pub view DueBadge(due: time.Date?) {
   }
 }
 
+// Text that may have several lines. Each is a block, since otherwise Chromium lets one line's
+// direction reorder the numbers that begin the next.
+pub view Written(text: Str, ...p) {
+  <p class="written" ...>
+    for i, line in text.lines() key i { <span class="typed">"{line}\n"</span> }
+  </p>
+}
+
 pub view Byline(name: Str, at: Moment) {
-  <span class="byline">"{name} · " <RelativeTime at={at} is_past={true}/></span>
+  <span class="byline"><bdi>{name}</bdi>" · " <RelativeTime at={at} is_past={true}/></span>
 }
 
 // A notice that has never been revised needs no number.

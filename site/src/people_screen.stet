@@ -5,6 +5,7 @@ import extra/data_table
 import widgets/dialog
 import widgets/menus
 import widgets/toasts
+import ../../share/direction { isolated }
 import ../../src/account
 import ../../src/people { Person }
 import ../../src/roles { Role }
@@ -45,7 +46,7 @@ view PeopleTable(everyone: List<Person>, all_teams: List<Team>, is_admin: Bool) 
   live table = data_table.table(everyone, person => person.id, @columns, default_sort: "name")
 
   <div class="card stack">
-    <data_table.Search table={@table}/>
+    <data_table.Search table={@table} dir="auto"/>
     <data_table.Table table={@table} label="People">
       view cell(person, field) {
         match field {
@@ -71,7 +72,8 @@ view NameCell(person: Person) {
   <span class="person">
     <Avatar name={person.name}/>
     <span>
-      <a href="/people/{person.id}">{person.name}</a><small class="muted">{person.email}</small>
+      <a class="typed" href="/people/{person.id}">{person.name}</a>
+      <small class="muted"><bdi>{person.email}</bdi></small>
     </span>
     if person.is_disabled {
       <span class="badge danger">"Disabled"</span>
@@ -97,7 +99,7 @@ view TeamSelect(person: Person, all_teams: List<Team>) {
 view PersonMenu(person: Person, is_admin: Bool, on.rename) {
   fn give_role(role: Role) {
     if await dialog.confirm(
-      "Change {person.name}'s role to {role.name}?",
+      "Change {isolated(person.name)}'s role to {role.name}?",
       detail: role.summary,
       accept: "Change role",
     ) {
@@ -107,7 +109,7 @@ view PersonMenu(person: Person, is_admin: Bool, on.rename) {
 
   fn invite_again() {
     await Server.people.invite_again(person.id)
-    toasts.show("A new link is on its way to {person.email}.")
+    toasts.show("A new link is on its way to {isolated(person.email)}.")
   }
 
   <menus.Menu class="ghost icon small" aria-label="Manage {person.name}">

@@ -10,7 +10,7 @@ pub view Question(notice: ShownNotice) {
   // The button that had the focus goes when they're right, and the tabindex keeps the focus here.
   <section class="card stack question" tabindex="-1">
     <span class="eyebrow">"One question"</span>
-    <h2 id="prompt">{notice.version.wording.prompt}</h2>
+    <h2 id="prompt" class="typed">{notice.version.wording.prompt}</h2>
     if notice.acknowledgement is some(acknowledgement) {
       <Acknowledged notice={notice} acknowledgement={acknowledgement}/>
     } else {
@@ -45,7 +45,7 @@ view ChoicesForm(notice: ShownNotice) {
             disabled={is_wrong}
             on.change={@picked = choice.id}
           />
-          <span class="choice-text">{choice.text}</span>
+          <span class="choice-text typed">{choice.text}</span>
           if is_wrong { <Icon name={icons.x}/> }
         </label>
       }
@@ -64,7 +64,7 @@ view ChoicesForm(notice: ShownNotice) {
 view Acknowledged(notice: ShownNotice, acknowledgement: Acknowledgement) {
   for choice in notice.version.wording.choices if choice.id == acknowledgement.choice {
     <p class="choice right">
-      <Icon name={icons.circle_check}/><span class="choice-text">{choice.text}</span>
+      <Icon name={icons.circle_check}/><span class="choice-text typed">{choice.text}</span>
     </p>
   }
   <p role="status">

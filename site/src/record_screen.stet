@@ -2,6 +2,7 @@
 import icons { Icon }
 import locale
 import extra/data_table
+import ../../share/direction { isolated }
 import ../../src/record { Line }
 import ./layout { Shell }
 import ./parts { DueBadge }
@@ -9,9 +10,9 @@ import ./parts { DueBadge }
 view RecordScreen(id: Text) at "/people/{id}" in Shell {
   live found = await Server.record.of(id)
 
-  <title>"{@found.name}'s record"</title>
+  <title>"{isolated(@found.name)}'s record"</title>
   <header>
-    <hgroup><h1>{@found.name}</h1><p>{@found.email}</p></hgroup>
+    <hgroup><h1 class="typed">{@found.name}</h1><p><bdi>{@found.email}</bdi></p></hgroup>
     <a class="button" href="/people/{id}/record.csv" download="">
       <Icon name={icons.download}/>"Download"
     </a>
@@ -55,7 +56,7 @@ view Lines(lines: List<Line>, are_done: Bool, label: Str, empty: Str) {
   <data_table.Table table={@table} label={label}>
     view cell(line, field) {
       match field {
-        "title" => <a class="row-link" href="/notices/{line.id}">{line.title}</a>
+        "title" => <a class="row-link typed" href="/notices/{line.id}">{line.title}</a>
         "edition" => "{line.edition}"
         "due" => if line.due is none {
           <span class="muted">"No due date"</span>

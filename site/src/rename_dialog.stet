@@ -3,6 +3,7 @@ import editing { Draft }
 import widgets/dialog
 import ../../src/people { Person }
 import ./layout { Field }
+import ./quotes { Quotes }
 
 pub view RenameDialog(person: Person, on.close) {
   var draft = Draft.of(person.name)
@@ -16,8 +17,11 @@ pub view RenameDialog(person: Person, on.close) {
         on.close()
       }
     >
-      <hgroup><h2>"Correct a name"</h2><p>"They sign in as {person.email}."</p></hgroup>
+      <hgroup>
+        <h2>"Correct a name"</h2><p>"They sign in as " <bdi>{person.email}</bdi> "."</p>
+      </hgroup>
       <Field label="Their name" value={edit @draft} required autofocus autocomplete="off"/>
+      <Quotes/>
       <footer>
         <button class="primary">"Save name"</button>
         <button

@@ -1,12 +1,13 @@
 // What a manager learns from the first attempts.
 import icons { Icon }
 import locale
+import ../../share/direction { isolated }
 import ../../src/results { Breakdown, ChoiceCount, Results }
 
 pub view ResultsPanel(prompt: Str, found: Results) {
   <section class="card stack results">
     <span class="eyebrow">"First attempts"</span>
-    <h2>{prompt}</h2>
+    <h2 class="typed">{prompt}</h2>
     <ul>
       for count in found.overall.counts { <Bar count={count} overall={found.overall}/> }
     </ul>
@@ -20,7 +21,7 @@ view Bar(count: ChoiceCount, overall: Breakdown) {
 
   <li class.right={count.is_right} class.misleading={overall.most_misleading.has(count)}>
     <span>
-      {count.text}
+      <bdi>{count.text}</bdi>
       if count.is_right {
         <span class="mark"><Icon name={icons.check}/>" Right"</span>
       }
@@ -53,7 +54,7 @@ pub fn verdict(breakdown: Breakdown) -> Text {
   if first_attempts == 0 { return "Nobody has tried the question yet." }
   if wrong == 0 { return "Every first attempt so far was right." }
 
-  named = locale.list(most_misleading.map(count => "“{count.text}”"))
+  named = locale.list(most_misleading.map(count => "“{isolated(count.text)}”"))
   drew = if most_misleading.size == 1 {
     "The wrong choice that drew the most was"
   } else {

@@ -78,18 +78,18 @@ view People(entries: List<Entry>, has_times: Bool, empty: Str) {
   live table = data_table.table(entries, entry => entry.id, @columns, default_sort: "name")
 
   if entries.size > short_list or @table.shown_query.is_filtered() {
-    <data_table.Search table={@table}/>
+    <data_table.Search table={@table} dir="auto"/>
   }
   <data_table.Table table={@table} label="People" empty={empty} cards={false}>
     view cell(entry, field) {
       match field {
         "name" => <span class="person">
           <Avatar name={entry.name}/>
-          <a class="name" href="/people/{entry.id}">{entry.name}</a> if entry.is_invited {
+          <a class="name typed" href="/people/{entry.id}">{entry.name}</a> if entry.is_invited {
             <span class="badge">"Invited"</span>
           }
         </span>
-        "team" => "{entry.team}"
+        "team" => <bdi>{entry.team}</bdi>
         else => if entry.acknowledged_at is some(at) { {locale.date_time(at)} }
       }
     }

@@ -2,6 +2,7 @@
 import editing { Draft }
 import ../../src/people { Person }
 import ../../src/teams { Team }
+import ./quotes { Quotes }
 
 pub view TeamsPanel(all_teams: List<Team>, everyone: List<Person>) {
   <div class="card stack teams">
@@ -18,7 +19,9 @@ pub view TeamsPanel(all_teams: List<Team>, everyone: List<Person>) {
         form.reset()
       }
     >
-      <div><input name="name" aria-label="New team" placeholder="New team" required/></div>
+      <div>
+        <input name="name" aria-label="New team" placeholder="New team" dir="auto" required/>
+      </div>
       <button>"Add team"</button>
     </form>
   </div>
@@ -31,7 +34,7 @@ view TeamRow(team: Team, size: Int) {
     if @is_renaming {
       <RenameForm team={team} on.close={@is_renaming = false}/>
     } else {
-      <div>{team.name}<small>{size.with_noun("person", "people")}</small></div>
+      <div><bdi>{team.name}</bdi><small>{size.with_noun("person", "people")}</small></div>
       if size == 0 {
         <button
           class="ghost small"
@@ -60,8 +63,9 @@ view RenameForm(team: Team, on.close) {
       on.close()
     }
   >
-    <div><input aria-label="Team name" value={edit @draft} required autofocus/></div>
+    <div><input aria-label="Team name" dir="auto" value={edit @draft} required autofocus/></div>
     <button>"Save"</button>
     <button type="button" class="ghost" on.click={on.close()}>"Cancel"</button>
+    <Quotes/>
   </form>
 }

@@ -13,6 +13,7 @@ import ../../src/teams { Team }
 import ./layout { Shell }
 import ./notice_fields { NoticeFields }
 import ./notice_screen { ClarificationNote }
+import ./quotes { Quotes }
 
 view NewNotice() at "/new" in Shell {
   live all_teams = await Server.teams.list()
@@ -115,6 +116,7 @@ view EditNotice(id: Text) at "/notices/{id}/edit" in Shell {
       is_fixed={@is_fixed}
       is_revision={@saved.wording.what_changed is not none}
     />
+    <Quotes/>
     <footer>
       <button class="primary">"Save"</button>
       <button
@@ -148,9 +150,8 @@ view ReviseNotice(id: Text) at "/notices/{id}/revise" in Shell {
   live last_read = json.try_decode<Original>(@draft.last_read.text())
 
   // The drafts that Autosave offers to discard. It doesn't say when one is, so this sees it go.
-  live earlier_ids = drafts.all
-    .filter(it => it.has_form and it.status is not :editing)
-    .map(it => it.id)
+  live earlier_ids =
+    drafts.all.filter(it => it.has_form and it.status is not :editing).map(it => it.id)
 
   task begin_afresh_after_discard {
     loop {
