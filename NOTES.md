@@ -42,6 +42,7 @@ None.
 
 ## Other rules
 - A notice's title, text and What changed are fixed along with its question, so that what people acknowledged stays as it was. From then on it can be archived or revised, but not deleted.
+- If someone's answer fixes the wording before an edit is saved, the form shows that manager's changes as not saved, for them to copy. That includes added and removed choices, a new right choice, and changes from an earlier visit that was neither saved nor canceled. They stay on that device until the manager saves, cancels or signs out. They also go when a half-written notice would.
 - An admin's edit stays under the writer's name. A revision goes under the reviser's, so after an admin's, the earlier writer can't edit or revise the new edition.
 - A revision goes on the board, even if the edition that it replaces was archived. It starts with no attempts, acknowledgements, mark, clarifications, questions or reminder.
 - Every edition after the first has a What changed, of up to 300 characters. A first edition has none, and nor does a copy, which is an unrelated notice.

@@ -81,7 +81,8 @@ Nothing proves that data from another release kept these rules. Instead, the ser
 - A record's download. Tests read it back as CSV, and look for the mark that keeps a cell as text. None opens it in a spreadsheet.
 - That earlier releases' data opens with its marks and unread news, shows each team once, and can be revised and compared. src/upgrade.tests, src/hot_holding.tests and src/closing_up.tests each use a small data folder that one saved.
 - Reminders, who gets them and what they say, due dates, removing a team, and accounts, including that an invitation can't rename a manager.
-- That a manager's drafts are erased from the device when they sign out.
+- That what a manager had changed under Edit is shown as not saved once the wording is fixed. Tests compare it with a plain model, through generated changes.
+- That a manager's drafts and unsaved wording are erased from the device when they sign out.
 - That each typed line runs the way of its first letter. test/directions.py measures that in Chromium on each screen and dialog, though for a field it only checks the style. No other browser or mail program has been tried.
 - All that the page shows, including that it sends the choice that you pressed, and what happens with screens that are out of date, people who act at once, lost replies and crashes.
 

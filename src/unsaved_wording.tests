@@ -8,6 +8,7 @@ import ./hot_holding { revises }
 import ./main { play }
 import ./posting
 import ./reading
+import ./teams
 
 with scenarios, test_tabs
 
@@ -163,8 +164,11 @@ fn play_out(steps: [Step], whereabouts: Whereabouts) {
     expect not tab.is_visible("Not saved")
 
     match whereabouts {
-      :on_the_form => {}
-      :pressing_save => tab.hide()
+      :pressing_save if not form.changes().is_empty() => {
+        tab.set_network(:late_request(3s), optional: true)  // A form that doesn't fit isn't sent.
+        tab.click("Save")
+      }
+      :on_the_form | :pressing_save => {}
       :on_the_board => tab.click("Board")
       :tab_closed => tab.close()
       :in_two_tabs => _ = maya.open_tab(address)
@@ -172,13 +176,11 @@ fn play_out(steps: [Step], whereabouts: Whereabouts) {
 
     _ = picks(ann, id, at_closing)
     match whereabouts {
-      :pressing_save if not form.changes().is_empty() => tab.click("Save")
       :on_the_board => tab.back()
       :tab_closed => tab = maya.open_tab(address)
       else => {}
     }
 
-    tab.show()
     for _ in 0..2 {
       wait(5s)
       expect tab.is_disabled("Title") and not_saved(tab) == form.changes()
@@ -241,5 +243,37 @@ test "what was typed in each of two tabs is shown" {
     for tab in tabs {
       expect not_saved(tab).sorted() == ["One", "Title", "Title", "Two"]
     }
+  })
+}
+
+test "an edit that was saved or canceled isn't shown as not saved once someone answers" {
+  button = each("Save", "Cancel")
+  play(() => {
+    (maya, id) = posted()
+    tab = maya.open_tab("/notices/{id}/edit")
+    tab.type("Title", "Fridge log")
+    tab.click(button)
+    _ = picks(joined("ann"), id, at_closing)
+    tab.visit("/notices/{id}/edit")
+    expect tab.is_disabled("Title") and not tab.is_visible("Not saved")
+  })
+}
+
+test "the teams and due date can be saved at the first press, whatever was done to the wording" {
+  play(() => {
+    (maya, id) = posted()
+    bar = maya.send(Server.teams.add("Bar"))
+    tab = maya.open_tab("/notices/{id}/edit")
+    for step in ["Remove choice 2", "Add a choice", "Bar"] { tab.click(step) }
+    tab.type("Title", "")
+    _ = picks(joined("ann"), id, at_closing)
+    wait(5s)
+    if each(false, true) {
+      tab.reload()
+      if not tab.is_checked("Bar") { tab.click("Bar") }
+    }
+
+    tab.click("Save")
+    expect maya.send(Server.posting.details(id)) == fixtures.for_teams("Fridge checks", [bar])
   })
 }

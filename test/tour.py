@@ -87,6 +87,10 @@ def tour(line, lines, address):
         maya.wait_for_text("Keep mine")
         yield "two edits at once", maya
 
+        maya.type("[aria-label='Choice 1']", line(200, 4))
+        ann.call("answering/pick", id=untried_id, seen={"wording": edited["wording"], "round": 0}, choice=1)
+        yield stop("wording that wasn't saved", maya, ".not-saved")
+
         maya.call("upkeep/set_archived", id=untried_id, is_archived=True)
         ann.wait_for_text("You had typed")
         yield "a question whose form has gone", ann

@@ -14,6 +14,7 @@ import ./layout { Shell }
 import ./notice_fields { NoticeFields }
 import ./notice_screen { ClarificationNote }
 import ./quotes { Quotes }
+import ./unsaved_wording { NotSaved }
 
 view NewNotice() at "/new" in Shell {
   live all_teams = await Server.teams.list()
@@ -84,14 +85,33 @@ view EditNotice(id: Text) at "/notices/{id}/edit" in Shell {
   live is_fixed = await Server.posting.has_been_tried(id)
   var draft = Draft.of(@saved)
 
-  // Locking the wording has to take back what was typed in it, or the rest couldn't be saved.
-  task undo_rewording {
-    restart on @is_fixed
+  live changes = unsaved_wording.changes(@draft, @saved)
 
-    if @is_fixed {
-      @draft.wording.set(@saved.wording)
-      @draft.right_choice.set(@saved.right_choice)
+  // A form that has only been opened leaves what an earlier visit kept.
+  var has_reworded = false
+
+  // Changes are kept as they're made, since the answer may come while this screen is closed.
+  task keep_rewording {
+    restart on @changes, @is_fixed
+
+    // Until the draft has taken in someone else's edit, the old wording looks like a change.
+    await next_draw()
+    if not @changes.is_empty() { @has_reworded = true }
+    if not @is_fixed {
+      if @has_reworded { unsaved_wording.keep(id, @changes) }
+      return
     }
+
+    // Locking the wording has to take back what was typed in it, or the rest couldn't be saved.
+    if not @changes.is_empty() { unsaved_wording.add(id, @changes) }
+    @draft.wording.set(@saved.wording)
+    @draft.right_choice.set(@saved.right_choice)
+  }
+
+  fn leave() {
+    @has_reworded = false
+    unsaved_wording.forget(id)
+    router.push("/notices/{id}")
   }
 
   <title>"Edit notice"</title>
@@ -101,7 +121,7 @@ view EditNotice(id: Text) at "/notices/{id}/edit" in Shell {
     key={id}
     on.submit={
       await Server.posting.update(id, form)
-      router.push("/notices/{id}")
+      leave()
     }
   >
     <h1>"Edit notice"</h1>
@@ -109,6 +129,7 @@ view EditNotice(id: Text) at "/notices/{id}/edit" in Shell {
       <p class="alert primary">
         "Someone has tried the question, so the wording is fixed. You can still change who it's for, and when it's due."
       </p>
+      <NotSaved id={id}/>
     }
     <NoticeFields
       details={edit @draft}
@@ -123,7 +144,7 @@ view EditNotice(id: Text) at "/notices/{id}/edit" in Shell {
         type="button"
         on.click={
           form.reset()
-          router.push("/notices/{id}")
+          leave()
         }
       >
         "Cancel"
