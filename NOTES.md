@@ -77,6 +77,7 @@ None.
 - A clarification doesn't undo anyone's acknowledgement. Those who had acknowledged see it flagged on their board, or in the archive, until they open the notice, and so does someone who gets a new or corrected reply. That holds whatever the server's clock does. If there's both, the flag names the later one. The Archive tab has a dot while anything there is flagged.
 - A half-written notice is kept on its writer's device until they sign out, their session expires or someone else signs in there.
 - Each line that anyone typed runs in the direction of its own first letter, wherever it's shown or typed, and left to right if it has none. The browser goes by Unicode's rule, in which a few marks, such as ؟, count as letters. A card's excerpt keeps its line breaks if it has any Hebrew, Arabic or the like. While a dialog is open, a message that quotes unsaved text from behind it runs left to right.
+- Whatever anyone typed wraps, within a word if it must, on every screen and dialog that's 320 pixels wide or more. A card's excerpt is still shortened, and a field of one line scrolls as it's typed in.
 - Posting sends no email. A manager can email a notice's outstanding people, once an hour at most. If mail is held up, only those who are still outstanding get it, and only once.
 - A manager can correct the name of any member of staff, whether they've joined or not. The new name shows wherever the old one did, and their answers, team and sign-in stay as they were. Names needn't differ.
 - A second invitation that would rename a manager or an admin is refused, unless it makes them staff. The first can be withdrawn instead.

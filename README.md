@@ -84,6 +84,7 @@ Nothing proves that data from another release kept these rules. Instead, the ser
 - That what a manager had changed under Edit is shown as not saved once the wording is fixed. Tests compare it with a plain model, through generated changes.
 - That a manager's drafts and unsaved wording are erased from the device when they sign out.
 - That each typed line runs the way of its first letter. test/directions.py measures that in Chromium on each screen and dialog, though for a field it only checks the style. No other browser or mail program has been tried.
+- That typed text wraps. test/wrapping.py puts the longest words that the limits allow on each screen and dialog, at seven widths from 320 pixels up.
 - All that the page shows, including that it sends the choice that you pressed, and what happens with screens that are out of date, people who act at once, lost replies and crashes.
 
 The limits on texts, and that a question has two to six choices, are checked as each request is read.

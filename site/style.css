@@ -43,8 +43,19 @@ main form, .alert, .alert p { max-width: none }
 /* What anyone typed. Each line runs the way of its own first letter, as it does in a <bdi>. */
 .typed, textarea, .draft dd { unicode-bidi: plaintext }
 .written, dialog.confirm > p { white-space: pre-wrap }
-.written { overflow-wrap: anywhere }
 .written > .typed { display: block }
+
+/* It wraps even within a word, and so do the messages that quote it. */
+.typed, bdi, .draft dd, dialog :is(h2, p), .alert p, .toast > span, #notices span, .field-error { overflow-wrap: anywhere }
+:is(td, button) :is(.typed, bdi), .roster td { white-space: normal }
+.shell > header { height: auto; min-height: 52px }
+.shell > header .typed { max-width: min(24rem, 100vw - 40rem) }
+select.typed { height: auto; padding-block: 0.25rem; white-space: normal }
+td:has(> select.typed) { min-width: 0; max-width: 20rem }
+
+/* A long text in one column mustn't squeeze an ordinary word in the next until it breaks. */
+td > bdi { display: inline-block; min-width: 5.5rem }
+td > .person { min-width: 8rem }
 
 .eyebrow {
   display: flex;

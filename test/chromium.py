@@ -42,7 +42,7 @@ class Browser:
 
         # Chromium takes commands on descriptor 3, and answers on 4.
         self.profile, self.unread, self.sent = tempfile.mkdtemp(), b"", 0
-        flags = ["--headless", "--no-sandbox", "--remote-debugging-pipe", f"--user-data-dir={self.profile}"]
+        flags = ["--headless", "--no-sandbox", "--hide-scrollbars", "--remote-debugging-pipe", f"--user-data-dir={self.profile}"]
         command = ["sh", "-c", 'exec "$0" "$@" 3<&0 4>&1 >/dev/null 2>&1', program, *flags]
         self.process = subprocess.Popen(command, stdin=subprocess.PIPE, stdout=subprocess.PIPE, bufsize=0)
         return self

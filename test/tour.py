@@ -44,8 +44,9 @@ def tour(line, lines, address):
         for who, tab in [("staff", ann), ("manager", maya)]:
             yield stop(f"{who} board", tab, ".excerpt", "/")
             yield stop(f"{who} archive", tab, ".row-link", "/archive")
-            tab.type("[type=search]", line(40, 1))
-            yield stop(f"{who} search", tab, "[type=search]")
+            tab.type("[type=search]", line(200, 77))
+            tab.wait_until("() => !document.querySelector('.row-link')")
+            yield f"{who} search that finds nothing", tab
             yield stop(f"{who} notice", tab, ".now-says", f"/notices/{id}", ["See the differences"])
             yield stop(f"{who} removing a question", tab, "dialog", presses=["Remove what"])
 
@@ -71,13 +72,19 @@ def tour(line, lines, address):
         yield stop("renaming a team", maya, ".teams li input", presses=[f"Rename {line(40, 1)}"])
         yield stop("copying", maya, "textarea", f"/notices/{id}/copy")
 
-        # These three have what Stet draws of unsaved text.
+        # The rest have unsaved text, most of which Stet draws.
         maya.visit(f"/notices/{id}/revise")
         maya.type("textarea", lines(300, 3))
         yield stop("revising", maya, ".clarification")
         maya.wait_until("() => Object.keys(localStorage).some(key => key.includes('draft'))")
         maya.call("posting/update", id=id, change={"was": second, "now": notice(2, teams[:1])})
         yield stop("a draft on offer", maya, ".draft", f"/notices/{id}/revise")
+
+        doomed_id = maya.call("posting/post", typed=first)
+        maya.visit(f"/notices/{doomed_id}/copy")
+        maya.type("textarea", lines(5_000, 3))
+        maya.call("posting/delete", id=doomed_id, seen=first["wording"])
+        yield stop("a draft whose form has gone", maya, "dd")
 
         maya.visit(f"/notices/{untried_id}/edit")
         maya.type("textarea", lines(5_000, 2))

@@ -47,7 +47,7 @@ def word(limit, n):
 
 faults = []
 for name, tab in tour(word, word, f"{'w' * 60}@{'w' * 60}.example.com"):
-    for width in [320, 390, 660, 768, 1000, 1280]:
+    for width in [320, 390, 600, 768, 850, 1000, 1280]:
         tab.resize(width)
         count, found = tab.run(measure)
         assert count > 0, name

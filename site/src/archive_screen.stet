@@ -36,6 +36,7 @@ view ArchiveScreen() at "/archive" in Shell {
             <EditionBadges edition={card.edition} is_replaced={card.is_replaced}/>
             <NewsBadge unread={card.unread}/>
           </span>
+          "audience" => <bdi dir="ltr">{card.audience}</bdi>
           "writer" => <bdi>{card.writer}</bdi>
           "posted_at" => "{locale.moment_date(card.posted_at)}"
           "acknowledged_at" => "{card.acknowledged_at.map(at => locale.moment_date(at)) else "No"}"

@@ -22,7 +22,8 @@ pub view InviteDialog(all_teams: List<Team>, is_admin: Bool, on.close) {
       <Field label="Their name" name="name" required autocomplete="off"/>
       <Field label="Their email" name="email" type="email" required autocomplete="off"/>
       <label>
-        "Their team" <select name="team_id"><TeamOptions all_teams={all_teams}/></select>
+        "Their team"
+        <select class="typed" name="team_id"><TeamOptions all_teams={all_teams}/></select>
       </label>
       <label>
         "Their role"

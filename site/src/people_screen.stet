@@ -88,6 +88,7 @@ view TeamSelect(person: Person, all_teams: List<Team>) {
   live team_id = if @saving is some(call) { call.team_id } else { person.team_id }
 
   <select
+    class="typed"
     aria-label="{person.name}'s team"
     value={@team_id}
     on.change={Server.teams.assign(person.id, value)}

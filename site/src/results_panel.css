@@ -4,6 +4,7 @@ li { --bar: var(--muted-foreground); display: grid; grid-template-columns: minma
 li.right { --bar: var(--right) }
 li.misleading { --bar: var(--amber) }
 .mark { margin-inline-start: 0.5rem; color: var(--right); font-size: 0.85rem; font-weight: 600; white-space: nowrap }
+.verdict { overflow-wrap: anywhere }
 .track { grid-column: 1 / -1 }
 
 dl { display: grid; grid-template-columns: 1fr auto; gap: 0.35rem 1rem; padding-top: 0.85rem; border-top: 1px solid var(--border) }

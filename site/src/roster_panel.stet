@@ -85,9 +85,10 @@ view People(entries: List<Entry>, has_times: Bool, empty: Str) {
       match field {
         "name" => <span class="person">
           <Avatar name={entry.name}/>
-          <a class="name typed" href="/people/{entry.id}">{entry.name}</a> if entry.is_invited {
-            <span class="badge">"Invited"</span>
-          }
+          <span class="row" style.gap="0.2rem 0.6rem" style.flex-wrap="wrap">
+            <a class="name typed" href="/people/{entry.id}">{entry.name}</a>
+            if entry.is_invited { <span class="badge">"Invited"</span> }
+          </span>
         </span>
         "team" => <bdi>{entry.team}</bdi>
         else => if entry.acknowledged_at is some(at) { {locale.date_time(at)} }
