@@ -58,11 +58,11 @@ None.
 - Managers see the history on every notice, even one that has only its first edition.
 - A record lists acknowledgements by the time that they show, newest first. Nobody is outstanding there on an archived or replaced edition, though its own roster still says who hadn't acknowledged it. Either list takes one line when it's empty.
 - In a download, a name or a title that has a digit, or could be taken for a formula, gets a ' in front, which some spreadsheets show. Otherwise "1 May" would become a date. Due is filled in on acknowledged rows too.
-- A question's choices have to differ by more than capitals or spacing.
+- A question's choices have to differ by more than capitals, spaces at either end, or the number of spaces between two words. A missing or an invisible space does count as a difference, so "4°C" and "4 °C" can both be choices, and so can two that look the same.
 - An answer is refused, and isn't counted, if the notice was edited or clarified after the person's screen showed it.
 - A notice is for everyone, or for some teams. Each person is in one team at most, and gets its open notices as soon as they join it, even the old ones.
 - A post or an edit that names a team twice is refused. If an earlier release saved one, it's shown with each team once.
-- A notice's teams and due date can be changed at any time. A new due date can't be in the past, and an overdue notice can still be acknowledged.
+- A notice's teams and due date can be changed at any time. A new due date is refused once it's over in every time zone, which is at noon UTC on the next day. Until then yesterday is accepted, and far to the east so may the day before be. An overdue notice can still be acknowledged.
 - Staff see what they have to acknowledge by its due date, and otherwise oldest first.
 - A team can only be removed while no person or notice uses it, and that includes a replaced edition. A form that had it ticked shows it as removed, and can't be saved until it's unticked.
 - Managers see who has acknowledged, and totals of first attempts, but no list of who picked what. With few answers they could work it out, so answers aren't anonymous.
@@ -70,12 +70,12 @@ None.
 - A former manager answers like anyone else, even on a notice that they wrote, and their first attempt counts.
 - An unclear notice may be archived. It keeps its mark, but no longer shows as needing a manager.
 - An archived notice can be read, but not answered, clarified or asked about until it's put back. Archiving doesn't reveal the right choice.
-- What a colleague has asked could give the answer away, so you only see it once you've acknowledged, unless a manager has chosen to show it sooner. You always see your own, and its reply.
+- What a colleague has asked could give the answer away, so you only see it once you've acknowledged, unless a manager has chosen to show it sooner. You see your own, and its reply, for as long as you may open that edition. If you change team and it's no longer for you, you see neither.
 - A reply is refused if Show to all was switched while it was being written, and Show to all is refused if the reply has changed since it was shown. Either can be sent again. Hiding always works.
 - Each person can have ten questions waiting for a reply on a notice. They can ask another once one has a reply, or is removed. Managers have no quota.
 - Each thing that's asked gets one reply, which any manager can correct. Its asker can remove it until then, and a manager can at any time.
 - A clarification doesn't undo anyone's acknowledgement. Those who had acknowledged see it flagged on their board, or in the archive, until they open the notice, and so does someone who gets a new or corrected reply. That holds whatever the server's clock does. If there's both, the flag names the later one. The Archive tab has a dot while anything there is flagged.
-- A half-written notice is kept on its writer's device until they sign out, their session expires or someone else signs in there.
+- A half-written notice is kept on its writer's device until they sign out, their session expires or someone else signs in there. It's only shown at the address of its own form. So once the notice that it copies or revises has been deleted, or the one that it revises has been replaced, nothing on the page links to it.
 - Each line that anyone typed runs in the direction of its own first letter, wherever it's shown or typed, and left to right if it has none. The browser goes by Unicode's rule, in which a few marks, such as ؟, count as letters. A card's excerpt keeps its line breaks if it has any Hebrew, Arabic or the like. While a dialog is open, a message that quotes unsaved text from behind it runs left to right.
 - Whatever anyone typed wraps, within a word if it must, on every screen and dialog that's 320 pixels wide or more. A card's excerpt is still shortened, and a field of one line scrolls as it's typed in.
 - Posting sends no email. A manager can email a notice's outstanding people, once an hour at most. If mail is held up, only those who are still outstanding get it, and only once.
