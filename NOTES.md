@@ -62,7 +62,7 @@ None.
 - An answer is refused, and isn't counted, if the notice was edited or clarified after the person's screen showed it.
 - A notice is for everyone, or for some teams. Each person is in one team at most, and gets its open notices as soon as they join it, even the old ones.
 - A post or an edit that names a team twice is refused. If an earlier release saved one, it's shown with each team once.
-- A notice's teams and due date can be changed at any time. A new due date is refused once it's over in every time zone, which is at noon UTC on the next day. Until then yesterday is accepted, and far to the east so may the day before be. An overdue notice can still be acknowledged.
+- A notice's teams and due date can be changed at any time. A new due date is refused once it's over in every time zone, which is at noon UTC on the next day. Until then it's accepted, even if that's yesterday for its writer, or the day before in the farthest east. An overdue notice can still be acknowledged.
 - Staff see what they have to acknowledge by its due date, and otherwise oldest first.
 - A team can only be removed while no person or notice uses it, and that includes a replaced edition. A form that had it ticked shows it as removed, and can't be saved until it's unticked.
 - Managers see who has acknowledged, and totals of first attempts, but no list of who picked what. With few answers they could work it out, so answers aren't anonymous.
